@@ -1,0 +1,102 @@
+// The household's one store of grain, which is its food, its seed and its savings.
+
+import ./units { Count, Kg, Share, whole }
+
+// Grain that entered the store together.
+pub data Lot {
+  kg: Kg,
+  weeks_old: Count = 0,
+  // The share of a kilogram that has spoiled, but hasn't yet been counted as lost.
+  spoiling: Share = 0,
+} where spoiling < whole
+
+pub data Store {
+  lots: List<Lot>,
+  // How much of the grain in the lots is reserved for sowing.
+  seed: Kg = 0,
+  // The share of a fresh lot that spoils in a week.
+  fresh_loss: Share = 0,
+  // What each week of a lot's age adds to that share, as weevils breed.
+  loss_rise: Share = 0,
+}
+
+// The total for claims, whose arithmetic can't overflow.
+pub spec fn Store.held(self) -> Int { @lots.sum(lot => lot.kg) }
+
+pub fn Store.total(self) -> Kg { @lots.sum(lot => lot.kg) }
+
+// The grain that isn't reserved as seed.
+pub fn Store.spare(self) -> Kg { @total() - @seed }
+
+pub fn Store.add(edit self, kg: Kg) {
+  claim @held() == old @held() + kg and @seed == old @seed
+
+  if kg > 0 { @lots.push(Lot { kg }) }
+}
+
+// Takes up to `wanted` of the spare grain, and returns how much that was.
+pub fn Store.take_spare(edit self, wanted: Kg) -> Kg {
+  claim result == min(wanted, old @held() - old @seed)
+  claim @held() == old @held() - result and @seed == old @seed
+
+  kg = min(wanted, @spare())
+  take_oldest(edit @lots, kg)
+  kg
+}
+
+// Takes up to `wanted` of the reserved seed, and returns how much that was.
+pub fn Store.take_seed(edit self, wanted: Kg) -> Kg {
+  claim result == min(wanted, old @seed)
+  claim @held() == old @held() - result and @seed == old @seed - result
+
+  kg = min(wanted, @seed)
+  take_oldest(edit @lots, kg)
+  @seed -= kg
+  kg
+}
+
+fn take_oldest(edit lots: List<Lot>, kg: Kg) {
+  require kg <= lots.sum(lot => lot.kg)
+  claim lots.sum(lot => lot.kg) == (old lots).sum(lot => lot.kg) - kg
+
+  var left = kg
+  while left > 0 {
+    invariant lots.sum(lot => lot.kg) - left == (old lots).sum(lot => lot.kg) - kg
+
+    taken = min(left, lots[0].kg)
+    lots[0].kg -= taken
+    left -= taken
+    if lots[0].kg == 0 { _ = lots.remove(0) }
+  }
+}
+
+// Ages the grain by a week, and returns how much was lost. The family picks its seed from what's
+// still sound, so the reserve shrinks only when there's no other grain.
+pub fn Store.age(edit self, season_loss: Share) -> Kg {
+  claim @held() == old @held() - result
+  claim @seed == min(old @seed, @held())
+
+  // The game may list its lots in any order.
+  @lots.sort_by(lot => -lot.weeks_old)
+
+  var lost = 0
+  for edit lot in @lots {
+    invariant @held() + lost == old @held()
+
+    share = min(@fresh_loss + @loss_rise * lot.weeks_old + season_loss, whole)
+    lost += lot.age(share)
+  }
+
+  @lots.retain(lot => lot.kg > 0)
+  @seed = min(@seed, @total())
+  lost
+}
+
+fn Lot.age(edit self, loss: Share) -> Kg {
+  claim @kg == old @kg - result
+
+  spoiled = @kg * loss + @spoiling
+  lost = spoiled / whole
+  self = Lot { kg: @kg - lost, weeks_old: @weeks_old + 1, spoiling: spoiled % whole }
+  lost
+}
