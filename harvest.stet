@@ -1,1 +1,3 @@
 // Advances a farming household week by week.
+
+import ./farm/advance

@@ -1,0 +1,77 @@
+// Plays one week, from the aging of the store to the growth of the fields.
+
+import ./household { Household }
+import ./report { Report }
+import ./turn { Turn }
+import ./units { Count }
+import ./week { Choice, Week }
+
+pub data Outcome {
+  // The household at the end of the week, to pass in with the next one.
+  household: Household,
+  // For each of the week's choices, how much of it was done, in that choice's own unit.
+  done: List<Count>,
+  report: Report,
+}
+
+pub type Problem = seed_not_in_store | too_large
+
+pub Problem is Shown {
+  fn text(self) -> Text {
+    match self {
+      :seed_not_in_store => "more seed is reserved than the store holds"
+      :too_large => "the household holds more than a week's arithmetic can count"
+    }
+  }
+}
+
+// Plays one week. The same household and week always give the same outcome.
+export fn advance(household: Household, week: Week) -> Outcome fails Problem {
+  // **Grain.**
+  claim if succeeds {
+    result.household.store.held() == household.store.held() + result.report.grain.net()
+  }
+
+  // **Money.**
+  claim if succeeds {
+    result.household.cash == household.cash + result.report.cash.net()
+  }
+
+  if find_problem(household) is some(problem) { fail problem }
+
+  var turn = Turn.new(household, week), done = List<Count>()
+  turn.age_store()
+  for choice in week.choices { done.push(carry_out(edit turn, choice)) }
+  turn.eat_spare_grain()
+  Outcome { household: turn.home, done, report: turn.report }
+}
+
+fn carry_out(edit turn: Turn, choice: Choice) -> Count {
+  claim turn.follows(old turn)
+
+  match choice {
+    :sell_grain(kg) => turn.sell_grain(kg)
+    :buy_grain(kg) => turn.buy_grain(kg)
+    :give_grain(kg) => turn.give_grain(kg)
+    :reserve_seed(kg) => turn.reserve_seed(kg)
+  }
+}
+
+fn find_problem(household: Household) -> Problem? {
+  if is_too_large(household) { return :too_large }
+  if household.store.seed > household.store.total() { return :seed_not_in_store }
+  none
+}
+
+// What builds up over the weeks can't be limited by a type. With no more than these, a week that
+// sells everything at the highest price still fits in 64 bits.
+const max_stored = 1_000_000_000
+const max_age = 1_000_000_000
+const max_money = 1_000_000_000_000_000_000
+
+fn is_too_large(household: Household) -> Bool {
+  lots = household.store.lots
+  lots.sum(lot => i128(lot.kg)) > max_stored
+    or lots.any(lot => lot.weeks_old > max_age)
+    or household.cash > max_money
+}

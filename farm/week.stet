@@ -1,0 +1,45 @@
+// What the game supplies for each week.
+
+import ./units { Kg, Load, Price, Share }
+
+pub data Week {
+  family: Family,
+  market: Market,
+  season: Season = Season {},
+  // These are carried out in order, each as far as it can be.
+  choices: List<Choice> = [],
+}
+
+// The people at home this week. The game changes this for a birth, an illness or a festival.
+pub data Family {
+  // The grain that full meals take.
+  food: Load,
+}
+
+// The prices of one kilogram.
+pub data Prices {
+  // What the family pays.
+  buy: Price,
+  // What the family is paid.
+  sell: Price,
+}
+
+pub data Market {
+  grain: Prices,
+  // The most grain that the family can buy this week.
+  grain_on_sale: Load,
+}
+
+pub data Season {
+  // The share of the store that damp, rats or thieves take, on top of the loss to age.
+  store_loss: Share = 0,
+}
+
+pub type Choice =
+  // Sells grain that isn't reserved as seed.
+  | sell_grain(Kg)
+  | buy_grain(Kg)
+  // Gives away grain that isn't reserved as seed.
+  | give_grain(Kg)
+  // Sets how much of the grain now in the store is reserved as seed. 0 releases it all.
+  | reserve_seed(Kg)

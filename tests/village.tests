@@ -1,0 +1,18 @@
+// The household and the week that the tests start from.
+
+import ../farm/household { Household }
+import ../farm/store { Lot, Store }
+import ../farm/units { Kg, Money }
+import ../farm/week { Choice, Family, Market, Prices, Week }
+
+pub fn home_with(grain: Kg, seed: Kg = 0, cash: Money = 0) -> Household {
+  Household { store: Store { lots: [Lot { kg: grain }], seed }, cash }
+}
+
+pub fn week_with(choices: [Choice]) -> Week {
+  Week {
+    family: Family { food: 20 },
+    market: Market { grain: Prices { buy: 30, sell: 20 }, grain_on_sale: 100 },
+    choices,
+  }
+}
