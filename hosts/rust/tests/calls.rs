@@ -1,0 +1,44 @@
+//! Checks what crosses between Rust and the library: results, failures and rejected arguments.
+
+use stet_harvest::*;
+
+fn household(kg: i64) -> Household {
+    Household::with_defaults(Store::with_defaults(vec![Lot::with_defaults(kg)]))
+}
+
+fn week(grain: Prices, choices: Vec<Choice>) -> Week {
+    let market = Market { grain, grain_on_sale: 100 };
+    Week { choices, ..Week::with_defaults(Family { food: 20 }, market) }
+}
+
+const CHEAP: Prices = Prices { buy: 25, sell: 20 };
+
+#[test]
+fn a_week_returns_the_household_and_its_books() {
+    let outcome = advance(&household(100), &week(CHEAP, vec![Choice::SellGrain(30)])).unwrap();
+    assert_eq!(outcome.done, [30]);
+    assert_eq!(outcome.report.grain.eaten, 20);
+    assert_eq!(outcome.household.cash, 600);
+    assert_eq!(outcome.household.store.lots, [Lot { kg: 50, weeks_old: 1, spoiling: 0 }]);
+}
+
+#[test]
+fn an_impossible_household_is_a_failure() {
+    let mut home = household(5);
+    home.store.seed = 6;
+    let error = advance(&home, &week(CHEAP, vec![])).unwrap_err();
+    assert!(matches!(error, stet::Error::Failed(Problem::SeedNotInStore)));
+    assert_eq!(error.to_string(), "more seed is reserved than the store holds");
+}
+
+#[test]
+fn a_number_out_of_range_is_rejected() {
+    let free_grain = week(Prices { buy: 0, sell: 20 }, vec![]);
+    let negative_sale = week(CHEAP, vec![Choice::SellGrain(-1)]);
+    for bad in [free_grain, negative_sale] {
+        let Err(stet::Error::Call(error)) = advance(&household(100), &bad) else {
+            panic!("{bad:?} wasn't rejected");
+        };
+        assert_eq!(error.kind, stet::ErrorKind::InvalidArgument);
+    }
+}
