@@ -7,10 +7,14 @@ pub type Kg = Int where it >= 0
 pub type Money = Int where it >= 0
 
 pub type Days = Int where it >= 0
+pub type Weeks = Int where it >= 1
 pub type Count = Int where it >= 0
 
 // Kilograms that the game sets for one week, one workday or one field.
 pub type Load = Int where 0 <= it <= 1_000_000
+
+// Workdays that the game sets for one week, counting all the family's workers.
+pub type Workdays = Int where 0 <= it <= 1000
 
 // Coins for one kilogram or one workday.
 pub type Price = Int where 1 <= it <= 1_000_000_000

@@ -1,6 +1,6 @@
 // What the game supplies for each week.
 
-import ./units { Kg, Load, Price, Share }
+import ./units { Kg, Load, Price, Share, whole }
 
 pub data Week {
   family: Family,
@@ -33,6 +33,12 @@ pub data Market {
 pub data Season {
   // The share of the store that damp, rats or thieves take, on top of the loss to age.
   store_loss: Share = 0,
+  // Whether the ground is wet enough to sow.
+  can_sow: Bool = false,
+  // The share of each plot's `weekly_weeds` that comes up this week.
+  weed_growth: Share = whole,
+  // The share of each crop, growing or ripe, that drought, hail or birds take.
+  crop_loss: Share = 0,
 }
 
 pub type Choice =

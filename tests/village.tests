@@ -1,9 +1,20 @@
 // The household and the week that the tests start from.
 
+import ../farm/field { Plot }
 import ../farm/household { Household }
 import ../farm/store { Lot, Store }
 import ../farm/units { Kg, Money }
 import ../farm/week { Choice, Family, Market, Prices, Week }
+
+pub const millet = Plot {
+  seed: 20,
+  yield_per_kg: 30,
+  weeks_to_ripen: 4,
+  sown_per_day: 5,
+  harvested_per_day: 50,
+  weekly_weeds: 4,
+  weed_loss: 3,
+}
 
 pub fn home_with(grain: Kg, seed: Kg = 0, cash: Money = 0) -> Household {
   Household { store: Store { lots: [Lot { kg: grain }], seed }, cash }
