@@ -14,11 +14,12 @@ pub data Outcome {
   report: Report,
 }
 
-pub type Problem = seed_not_in_store | too_large
+pub type Problem = no_such_field(Size) | seed_not_in_store | too_large
 
 pub Problem is Shown {
   fn text(self) -> Text {
     match self {
+      :no_such_field(index) => "the household has no field {index}"
       :seed_not_in_store => "more seed is reserved than the store holds"
       :too_large => "the household holds more than a week's arithmetic can count"
     }
@@ -32,17 +33,29 @@ export fn advance(household: Household, week: Week) -> Outcome fails Problem {
     result.household.store.held() == household.store.held() + result.report.grain.net()
   }
 
+  // **Workdays.**
+  claim if succeeds {
+    result.report.days.total() == week.family.workdays
+      and result.report.cash.wages == result.report.days.wages * week.market.daily_wage
+  }
+
   // **Money.**
   claim if succeeds {
     result.household.cash == household.cash + result.report.cash.net()
   }
 
-  if find_problem(household) is some(problem) { fail problem }
+  if find_problem(household, week) is some(problem) { fail problem }
 
   var turn = Turn.new(household, week), done = List<Count>()
   turn.age_store()
   for choice in week.choices { done.push(carry_out(edit turn, choice)) }
+
+  // Days that the player left go to ripe crops before the meals, and to the weeds after them.
+  for index in 0..household.fields.size { _ = turn.harvest(index, week.family.workdays) }
   turn.eat_spare_grain()
+  for index in 0..household.fields.size { _ = turn.weed(index, week.family.workdays) }
+
+  turn.grow()
   Outcome { household: turn.home, done, report: turn.report }
 }
 
@@ -54,12 +67,21 @@ fn carry_out(edit turn: Turn, choice: Choice) -> Count {
     :buy_grain(kg) => turn.buy_grain(kg)
     :give_grain(kg) => turn.give_grain(kg)
     :reserve_seed(kg) => turn.reserve_seed(kg)
+    :work_for_wages(days) => turn.work_for_wages(days)
+    :sow(field, kg) => turn.sow(field, kg)
+    :weed(field, days) => turn.weed(field, days)
+    :harvest(field, days) => turn.harvest(field, days)
   }
 }
 
-fn find_problem(household: Household) -> Problem? {
+fn find_problem(household: Household, week: Week) -> Problem? {
   if is_too_large(household) { return :too_large }
   if household.store.seed > household.store.total() { return :seed_not_in_store }
+  for choice in week.choices {
+    :sow(field, _) | :weed(field, _) | :harvest(field, _) = choice else continue
+    if field >= household.fields.size { return :no_such_field(field) }
+  }
+
   none
 }
 
@@ -67,11 +89,13 @@ fn find_problem(household: Household) -> Problem? {
 // sells everything at the highest price still fits in 64 bits.
 const max_stored = 1_000_000_000
 const max_age = 1_000_000_000
+const max_weeds = 1_000_000_000
 const max_money = 1_000_000_000_000_000_000
 
 fn is_too_large(household: Household) -> Bool {
   lots = household.store.lots
   lots.sum(lot => i128(lot.kg)) > max_stored
     or lots.any(lot => lot.weeks_old > max_age)
+    or household.fields.any(field => field.weeds() > max_weeds)
     or household.cash > max_money
 }

@@ -1,7 +1,8 @@
 // What a household carries from one week to the next.
 
+import ./field { Field }
 import ./store { Store }
 import ./units { Money }
 
 // The whole state of a game. It's plain data, so the caller can save it, or keep it for undo.
-pub data Household { store: Store, cash: Money = 0 }
+pub data Household { store: Store, cash: Money = 0, fields: List<Field> = [] }

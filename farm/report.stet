@@ -1,22 +1,44 @@
 // The books of one week.
 
-import ./units { Kg, Money }
+import ./field { CropLoss }
+import ./units { Days, Kg, Money }
 
-pub data Report { grain: GrainBook = GrainBook {}, cash: CashBook = CashBook {} }
+pub data Report {
+  grain: GrainBook = GrainBook {},
+  cash: CashBook = CashBook {},
+  days: DayBook,
+  // What each field's crop lost before it could reach the store.
+  crop_losses: List<CropLoss> = [],
+}
 
 // The grain that entered and left the store.
 pub data GrainBook {
+  harvested: Kg = 0,
   bought: Kg = 0,
   eaten: Kg = 0,
+  sown: Kg = 0,
   sold: Kg = 0,
   given: Kg = 0,
   // Spoiled in the store.
   lost: Kg = 0,
 }
 
-pub spec fn GrainBook.net(self) -> Int { @bought - (@eaten + @sold + @given + @lost) }
+pub spec fn GrainBook.net(self) -> Int {
+  @harvested + @bought - (@eaten + @sown + @sold + @given + @lost)
+}
 
 // The money that came in and went out.
-pub data CashBook { grain_sales: Money = 0, grain_purchases: Money = 0 }
+pub data CashBook { wages: Money = 0, grain_sales: Money = 0, grain_purchases: Money = 0 }
 
-pub spec fn CashBook.net(self) -> Int { @grain_sales - @grain_purchases }
+pub spec fn CashBook.net(self) -> Int { @wages + @grain_sales - @grain_purchases }
+
+// Where the family's workdays went.
+pub data DayBook {
+  wages: Days = 0,
+  sowing: Days = 0,
+  weeding: Days = 0,
+  harvesting: Days = 0,
+  idle: Days,
+}
+
+pub spec fn DayBook.total(self) -> Int { @wages + @sowing + @weeding + @harvesting + @idle }

@@ -55,6 +55,12 @@ pub fn Store.take_seed(edit self, wanted: Kg) -> Kg {
   kg
 }
 
+// Takes up to `wanted`, from the seed first, and returns how much that was.
+pub fn Store.take_for_sowing(edit self, wanted: Kg) -> Kg {
+  seed = @take_seed(wanted)
+  seed + @take_spare(wanted - seed)
+}
+
 fn take_oldest(edit lots: List<Lot>, kg: Kg) {
   require kg <= lots.sum(lot => lot.kg)
   claim lots.sum(lot => lot.kg) == (old lots).sum(lot => lot.kg) - kg

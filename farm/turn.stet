@@ -2,28 +2,42 @@
 // the books what it did. An action does as much as it can of what's wanted, and returns how much.
 
 import ./household { Household }
-import ./report { Report }
-import ./units { Kg }
+import ./report { DayBook, Report }
+import ./units { Days, Kg }
 import ./week { Week }
 
 pub type Turn {
   pub readonly week: read Week,
   pub readonly home: Household,
-  pub readonly report: Report = Report {},
+  pub readonly report: Report,
 }
   claim every pub method { @follows(old self) }
+  // **Workdays.** Weeds are cleared only by days that are booked as weeding, one for one.
+  claim every pub method except [grow] {
+    @weeds() + @report.days.weeding == old (@weeds() + @report.days.weeding)
+  }
 
 // Every change since `earlier` is in the books.
 pub spec fn Turn.follows(self, earlier: Turn) -> Bool {
   identical(@week, earlier.week)
     and @opening_grain() == earlier.opening_grain()
     and @opening_cash() == earlier.opening_cash()
+    and @report.days.total() == earlier.report.days.total()
+    and @unearned_wages() == earlier.unearned_wages()
 }
 
 pub spec fn Turn.opening_grain(self) -> Int { @home.store.held() - @report.grain.net() }
 pub spec fn Turn.opening_cash(self) -> Int { @home.cash - @report.cash.net() }
 
-pub fn Turn.new(take home: Household, week: Week) -> Turn { Turn { week, home } }
+pub spec fn Turn.unearned_wages(self) -> Int {
+  @report.cash.wages - @report.days.wages * @week.market.daily_wage
+}
+
+spec fn Turn.weeds(self) -> Int { @home.fields.sum(field => field.weeds()) }
+
+pub fn Turn.new(take home: Household, week: Week) -> Turn {
+  Turn { week, home, report: Report { days: DayBook { idle: week.family.workdays } } }
+}
 
 // Grain
 
@@ -63,6 +77,51 @@ pub fn Turn.give_grain(edit self, wanted: Kg) -> Kg {
   kg
 }
 
+// Work. Each job moves days out of `idle`, so none can be used twice.
+
+pub fn Turn.work_for_wages(edit self, wanted: Days) -> Days {
+  days = min(@free_days(wanted), @week.market.work_on_offer - @report.days.wages)
+  pay = days * @week.market.daily_wage
+  @home.cash += pay
+  @report.cash.wages += pay
+  @report.days.idle -= days
+  @report.days.wages += days
+  days
+}
+
+pub fn Turn.sow(edit self, index: Size, wanted: Kg) -> Kg {
+  if not @week.season.can_sow { return 0 }
+
+  edit field = @home.fields[index]
+  possible = min(field.room_for_seed(), @report.days.idle * field.plot.sown_per_day)
+  kg = @home.store.take_for_sowing(min(wanted, possible))
+  if kg > 0 { field.sow(kg) }
+
+  days = kg.ceil_div(field.plot.sown_per_day)
+  @report.grain.sown += kg
+  @report.days.idle -= days
+  @report.days.sowing += days
+  kg
+}
+
+pub fn Turn.weed(edit self, index: Size, wanted: Days) -> Days {
+  days = @home.fields[index].weed(@free_days(wanted))
+  @report.days.idle -= days
+  @report.days.weeding += days
+  days
+}
+
+pub fn Turn.harvest(edit self, index: Size, wanted: Days) -> Days {
+  (kg, days) = @home.fields[index].harvest(@free_days(wanted))
+  @home.store.add(kg)
+  @report.grain.harvested += kg
+  @report.days.idle -= days
+  @report.days.harvesting += days
+  days
+}
+
+fn Turn.free_days(self, wanted: Days) -> Days { min(wanted, @report.days.idle) }
+
 // Meals
 
 // The part of this week's meals that's still to be found.
@@ -70,4 +129,10 @@ pub fn Turn.shortfall(self) -> Kg { @week.family.food - @report.grain.eaten }
 
 pub fn Turn.eat_spare_grain(edit self) {
   @report.grain.eaten += @home.store.take_spare(@shortfall())
+}
+
+// The end of the week
+
+pub fn Turn.grow(edit self) {
+  for edit field in @home.fields { @report.crop_losses.push(field.grow(@week.season)) }
 }

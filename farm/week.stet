@@ -1,6 +1,6 @@
 // What the game supplies for each week.
 
-import ./units { Kg, Load, Price, Share, whole }
+import ./units { Days, Kg, Load, Price, Share, Workdays, whole }
 
 pub data Week {
   family: Family,
@@ -14,6 +14,7 @@ pub data Week {
 pub data Family {
   // The grain that full meals take.
   food: Load,
+  workdays: Workdays,
 }
 
 // The prices of one kilogram.
@@ -28,6 +29,9 @@ pub data Market {
   grain: Prices,
   // The most grain that the family can buy this week.
   grain_on_sale: Load,
+  daily_wage: Price,
+  // The most days of paid work that the family can find this week.
+  work_on_offer: Workdays,
 }
 
 pub data Season {
@@ -49,3 +53,11 @@ pub type Choice =
   | give_grain(Kg)
   // Sets how much of the grain now in the store is reserved as seed. 0 releases it all.
   | reserve_seed(Kg)
+  | work_for_wages(Days)
+  // Sows a fallow field, with the reserved seed first and then other grain. A field is named by
+  // its position in the household's list.
+  | sow(field: Size, kg: Kg)
+  // Weeds now, so that no later choice or fallback can take these days.
+  | weed(field: Size, days: Days)
+  // Harvests now, so that later choices can use the grain.
+  | harvest(field: Size, days: Days)

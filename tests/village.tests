@@ -22,8 +22,13 @@ pub fn home_with(grain: Kg, seed: Kg = 0, cash: Money = 0) -> Household {
 
 pub fn week_with(choices: [Choice]) -> Week {
   Week {
-    family: Family { food: 20 },
-    market: Market { grain: Prices { buy: 30, sell: 20 }, grain_on_sale: 100 },
+    family: Family { food: 20, workdays: 10 },
+    market: Market {
+      grain: Prices { buy: 30, sell: 20 },
+      grain_on_sale: 100,
+      daily_wage: 70,
+      work_on_offer: 8,
+    },
     choices,
   }
 }

@@ -7,8 +7,8 @@ fn household(kg: i64) -> Household {
 }
 
 fn week(grain: Prices, choices: Vec<Choice>) -> Week {
-    let market = Market { grain, grain_on_sale: 100 };
-    Week { choices, ..Week::with_defaults(Family { food: 20 }, market) }
+    let market = Market { grain, grain_on_sale: 100, daily_wage: 70, work_on_offer: 8 };
+    Week { choices, ..Week::with_defaults(Family { food: 20, workdays: 10 }, market) }
 }
 
 const CHEAP: Prices = Prices { buy: 25, sell: 20 };
