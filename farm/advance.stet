@@ -1,5 +1,6 @@
 // Plays one week, from the aging of the store to the growth of the fields.
 
+import ./herd { max_goats }
 import ./household { Household }
 import ./report { Report }
 import ./turn { Turn }
@@ -44,6 +45,10 @@ export fn advance(household: Household, week: Week) -> Outcome fails Problem {
     result.household.cash == household.cash + result.report.cash.net()
   }
 
+  claim if succeeds {
+    result.household.herd.goats.size == household.herd.goats.size + result.report.goats.net()
+  }
+
   if find_problem(household, week) is some(problem) { fail problem }
 
   var turn = Turn.new(household, week), done = List<Count>()
@@ -71,6 +76,8 @@ fn carry_out(edit turn: Turn, choice: Choice) -> Count {
     :sow(field, kg) => turn.sow(field, kg)
     :weed(field, days) => turn.weed(field, days)
     :harvest(field, days) => turn.harvest(field, days)
+    :sell_goats(count) => turn.sell_goats(count)
+    :buy_goats(count) => turn.buy_goats(count)
   }
 }
 
@@ -97,5 +104,6 @@ fn is_too_large(household: Household) -> Bool {
   lots.sum(lot => i128(lot.kg)) > max_stored
     or lots.any(lot => lot.weeks_old > max_age)
     or household.fields.any(field => field.weeds() > max_weeds)
+    or household.herd.goats.size > max_goats
     or household.cash > max_money
 }

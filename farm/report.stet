@@ -1,12 +1,13 @@
 // The books of one week.
 
 import ./field { CropLoss }
-import ./units { Days, Kg, Money }
+import ./units { Count, Days, Kg, Money }
 
 pub data Report {
   grain: GrainBook = GrainBook {},
   cash: CashBook = CashBook {},
   days: DayBook,
+  goats: GoatBook = GoatBook {},
   // What each field's crop lost before it could reach the store.
   crop_losses: List<CropLoss> = [],
 }
@@ -28,9 +29,17 @@ pub spec fn GrainBook.net(self) -> Int {
 }
 
 // The money that came in and went out.
-pub data CashBook { wages: Money = 0, grain_sales: Money = 0, grain_purchases: Money = 0 }
+pub data CashBook {
+  wages: Money = 0,
+  grain_sales: Money = 0,
+  goat_sales: Money = 0,
+  grain_purchases: Money = 0,
+  goat_purchases: Money = 0,
+}
 
-pub spec fn CashBook.net(self) -> Int { @wages + @grain_sales - @grain_purchases }
+pub spec fn CashBook.net(self) -> Int {
+  @wages + @grain_sales + @goat_sales - (@grain_purchases + @goat_purchases)
+}
 
 // Where the family's workdays went.
 pub data DayBook {
@@ -42,3 +51,8 @@ pub data DayBook {
 }
 
 pub spec fn DayBook.total(self) -> Int { @wages + @sowing + @weeding + @harvesting + @idle }
+
+// The goats that joined and left the herd.
+pub data GoatBook { born: Count = 0, bought: Count = 0, sold: Count = 0, died: Count = 0 }
+
+pub spec fn GoatBook.net(self) -> Int { @born + @bought - (@sold + @died) }

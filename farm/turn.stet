@@ -3,7 +3,7 @@
 
 import ./household { Household }
 import ./report { DayBook, Report }
-import ./units { Days, Kg }
+import ./units { Count, Days, Kg, Money }
 import ./week { Week }
 
 pub type Turn {
@@ -22,12 +22,14 @@ pub spec fn Turn.follows(self, earlier: Turn) -> Bool {
   identical(@week, earlier.week)
     and @opening_grain() == earlier.opening_grain()
     and @opening_cash() == earlier.opening_cash()
+    and @opening_goats() == earlier.opening_goats()
     and @report.days.total() == earlier.report.days.total()
     and @unearned_wages() == earlier.unearned_wages()
 }
 
 pub spec fn Turn.opening_grain(self) -> Int { @home.store.held() - @report.grain.net() }
 pub spec fn Turn.opening_cash(self) -> Int { @home.cash - @report.cash.net() }
+pub spec fn Turn.opening_goats(self) -> Int { @home.herd.goats.size - @report.goats.net() }
 
 pub spec fn Turn.unearned_wages(self) -> Int {
   @report.cash.wages - @report.days.wages * @week.market.daily_wage
@@ -122,6 +124,25 @@ pub fn Turn.harvest(edit self, index: Size, wanted: Days) -> Days {
 
 fn Turn.free_days(self, wanted: Days) -> Days { min(wanted, @report.days.idle) }
 
+// Goats
+
+// Stops early if the sales have raised `target`.
+pub fn Turn.sell_goats(edit self, wanted: Count, target: Money = Int.max_value()) -> Count {
+  (count, proceeds) = @home.herd.sell(wanted, target, @week.market.goats.sell)
+  @home.cash += proceeds
+  @report.goats.sold += count
+  @report.cash.goat_sales += proceeds
+  count
+}
+
+pub fn Turn.buy_goats(edit self, wanted: Count) -> Count {
+  (count, cost) = @home.herd.buy(wanted, @home.cash, @week.market.goats.buy)
+  @home.cash -= cost
+  @report.goats.bought += count
+  @report.cash.goat_purchases += cost
+  count
+}
+
 // Meals
 
 // The part of this week's meals that's still to be found.
@@ -135,4 +156,8 @@ pub fn Turn.eat_spare_grain(edit self) {
 
 pub fn Turn.grow(edit self) {
   for edit field in @home.fields { @report.crop_losses.push(field.grow(@week.season)) }
+
+  (born, died) = @home.herd.graze(@week.season.grazing)
+  @report.goats.born += born
+  @report.goats.died += died
 }

@@ -1,6 +1,7 @@
 // What the game supplies for each week.
 
-import ./units { Days, Kg, Load, Price, Share, Workdays, whole }
+import ./herd { Gain }
+import ./units { Count, Days, Kg, Load, Price, Share, Workdays, whole }
 
 pub data Week {
   family: Family,
@@ -29,6 +30,8 @@ pub data Market {
   grain: Prices,
   // The most grain that the family can buy this week.
   grain_on_sale: Load,
+  // Goats are priced by their live weight.
+  goats: Prices,
   daily_wage: Price,
   // The most days of paid work that the family can find this week.
   work_on_offer: Workdays,
@@ -43,6 +46,8 @@ pub data Season {
   weed_growth: Share = whole,
   // The share of each crop, growing or ripe, that drought, hail or birds take.
   crop_loss: Share = 0,
+  // The grams that each goat gains, or loses if this is negative.
+  grazing: Gain = 0,
 }
 
 pub type Choice =
@@ -61,3 +66,7 @@ pub type Choice =
   | weed(field: Size, days: Days)
   // Harvests now, so that later choices can use the grain.
   | harvest(field: Size, days: Days)
+  // Sells the heaviest goats.
+  | sell_goats(Count)
+  // Buys goats of adult weight.
+  | buy_goats(Count)

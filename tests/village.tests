@@ -1,6 +1,7 @@
 // The household and the week that the tests start from.
 
 import ../farm/field { Plot }
+import ../farm/herd { Breed, Goat, Grams, Herd }
 import ../farm/household { Household }
 import ../farm/store { Lot, Store }
 import ../farm/units { Kg, Money }
@@ -16,8 +17,16 @@ pub const millet = Plot {
   weed_loss: 3,
 }
 
+pub fn herd_of(weights: [Grams]) -> Herd {
+  Herd {
+    breed: Breed { birth_grams: 2000, adult_grams: 20_000, weeks_per_kid: 3 },
+    room: 10,
+    goats: weights.map(grams => Goat { grams }),
+  }
+}
+
 pub fn home_with(grain: Kg, seed: Kg = 0, cash: Money = 0) -> Household {
-  Household { store: Store { lots: [Lot { kg: grain }], seed }, cash }
+  Household { store: Store { lots: [Lot { kg: grain }], seed }, herd: herd_of([]), cash }
 }
 
 pub fn week_with(choices: [Choice]) -> Week {
@@ -26,6 +35,7 @@ pub fn week_with(choices: [Choice]) -> Week {
     market: Market {
       grain: Prices { buy: 30, sell: 20 },
       grain_on_sale: 100,
+      goats: Prices { buy: 12, sell: 10 },
       daily_wage: 70,
       work_on_offer: 8,
     },

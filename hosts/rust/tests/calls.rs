@@ -3,11 +3,14 @@
 use stet_harvest::*;
 
 fn household(kg: i64) -> Household {
-    Household::with_defaults(Store::with_defaults(vec![Lot::with_defaults(kg)]))
+    let store = Store::with_defaults(vec![Lot::with_defaults(kg)]);
+    let breed = Breed { birth_grams: 2000, adult_grams: 25_000, weeks_per_kid: 40 };
+    Household::with_defaults(store, Herd::with_defaults(breed, 10))
 }
 
 fn week(grain: Prices, choices: Vec<Choice>) -> Week {
-    let market = Market { grain, grain_on_sale: 100, daily_wage: 70, work_on_offer: 8 };
+    let market =
+        Market { grain, grain_on_sale: 100, goats: CHEAP, daily_wage: 70, work_on_offer: 8 };
     Week { choices, ..Week::with_defaults(Family { food: 20, workdays: 10 }, market) }
 }
 
