@@ -1,5 +1,6 @@
 // Plays one week, from the aging of the store to the growth of the fields.
 
+import ./bills { BillStep, settle_bills }
 import ./herd { max_goats }
 import ./household { Household }
 import ./report { Report }
@@ -12,6 +13,8 @@ pub data Outcome {
   household: Household,
   // For each of the week's choices, how much of it was done, in that choice's own unit.
   done: List<Count>,
+  // What the family did to pay its bills, in order.
+  bill_steps: List<BillStep>,
   report: Report,
 }
 
@@ -43,6 +46,10 @@ export fn advance(household: Household, week: Week) -> Outcome fails Problem {
   // **Money.**
   claim if succeeds {
     result.household.cash == household.cash + result.report.cash.net()
+      and result.household.debt
+        == household.debt + result.report.cash.borrowed - result.report.cash.repaid
+      and result.household.unpaid_bills + result.report.cash.bills_paid
+        == household.unpaid_bills + week.bill + result.report.interest
   }
 
   claim if succeeds {
@@ -53,15 +60,17 @@ export fn advance(household: Household, week: Week) -> Outcome fails Problem {
 
   var turn = Turn.new(household, week), done = List<Count>()
   turn.age_store()
+  turn.charge_interest()
   for choice in week.choices { done.push(carry_out(edit turn, choice)) }
 
-  // Days that the player left go to ripe crops before the meals, and to the weeds after them.
+  // Days that the player left go to ripe crops first, then to the fallbacks, and last to the weeds.
   for index in 0..household.fields.size { _ = turn.harvest(index, week.family.workdays) }
   turn.eat_spare_grain()
+  bill_steps = settle_bills(edit turn)
   for index in 0..household.fields.size { _ = turn.weed(index, week.family.workdays) }
 
   turn.grow()
-  Outcome { household: turn.home, done, report: turn.report }
+  Outcome { household: turn.home, done, bill_steps, report: turn.report }
 }
 
 fn carry_out(edit turn: Turn, choice: Choice) -> Count {
@@ -78,6 +87,9 @@ fn carry_out(edit turn: Turn, choice: Choice) -> Count {
     :harvest(field, days) => turn.harvest(field, days)
     :sell_goats(count) => turn.sell_goats(count)
     :buy_goats(count) => turn.buy_goats(count)
+    :borrow(amount) => turn.borrow(amount)
+    :repay(amount) => turn.repay(amount)
+    :rank_bill_fallbacks(ranking) => turn.rank_bill_fallbacks(ranking)
   }
 }
 

@@ -8,6 +8,8 @@ pub data Report {
   cash: CashBook = CashBook {},
   days: DayBook,
   goats: GoatBook = GoatBook {},
+  // The interest that was added to the bills.
+  interest: Money = 0,
   // What each field's crop lost before it could reach the store.
   crop_losses: List<CropLoss> = [],
 }
@@ -33,12 +35,19 @@ pub data CashBook {
   wages: Money = 0,
   grain_sales: Money = 0,
   goat_sales: Money = 0,
+  borrowed: Money = 0,
   grain_purchases: Money = 0,
   goat_purchases: Money = 0,
+  repaid: Money = 0,
+  bills_paid: Money = 0,
 }
 
 pub spec fn CashBook.net(self) -> Int {
-  @wages + @grain_sales + @goat_sales - (@grain_purchases + @goat_purchases)
+  @wages
+    + @grain_sales
+    + @goat_sales
+    + @borrowed
+    - (@grain_purchases + @goat_purchases + @repaid + @bills_paid)
 }
 
 // Where the family's workdays went.

@@ -1,9 +1,9 @@
 // A week in progress. Only this module can change the household, and each of its actions writes in
 // the books what it did. An action does as much as it can of what's wanted, and returns how much.
 
-import ./household { Household }
+import ./household { BillFallback, Household }
 import ./report { DayBook, Report }
-import ./units { Count, Days, Kg, Money }
+import ./units { Count, Days, Kg, Money, whole }
 import ./week { Week }
 
 pub type Turn {
@@ -22,6 +22,8 @@ pub spec fn Turn.follows(self, earlier: Turn) -> Bool {
   identical(@week, earlier.week)
     and @opening_grain() == earlier.opening_grain()
     and @opening_cash() == earlier.opening_cash()
+    and @opening_debt() == earlier.opening_debt()
+    and @billed() == earlier.billed()
     and @opening_goats() == earlier.opening_goats()
     and @report.days.total() == earlier.report.days.total()
     and @unearned_wages() == earlier.unearned_wages()
@@ -31,6 +33,14 @@ pub spec fn Turn.opening_grain(self) -> Int { @home.store.held() - @report.grain
 pub spec fn Turn.opening_cash(self) -> Int { @home.cash - @report.cash.net() }
 pub spec fn Turn.opening_goats(self) -> Int { @home.herd.goats.size - @report.goats.net() }
 
+pub spec fn Turn.opening_debt(self) -> Int {
+  @home.debt - @report.cash.borrowed + @report.cash.repaid
+}
+
+pub spec fn Turn.billed(self) -> Int {
+  @home.unpaid_bills + @report.cash.bills_paid - @report.interest
+}
+
 pub spec fn Turn.unearned_wages(self) -> Int {
   @report.cash.wages - @report.days.wages * @week.market.daily_wage
 }
@@ -38,6 +48,7 @@ pub spec fn Turn.unearned_wages(self) -> Int {
 spec fn Turn.weeds(self) -> Int { @home.fields.sum(field => field.weeds()) }
 
 pub fn Turn.new(take home: Household, week: Week) -> Turn {
+  home.unpaid_bills += week.bill
   Turn { week, home, report: Report { days: DayBook { idle: week.family.workdays } } }
 }
 
@@ -141,6 +152,45 @@ pub fn Turn.buy_goats(edit self, wanted: Count) -> Count {
   @report.goats.bought += count
   @report.cash.goat_purchases += cost
   count
+}
+
+// Loans and bills
+
+pub fn Turn.charge_interest(edit self) {
+  interest = (@home.debt * @week.market.weekly_interest).ceil_div(whole)
+  @home.unpaid_bills += interest
+  @report.interest += interest
+}
+
+pub fn Turn.borrow(edit self, wanted: Money) -> Money {
+  // The lender may have lowered the limit to less than the debt.
+  if @home.debt >= @week.market.credit_limit { return 0 }
+
+  amount = min(wanted, @week.market.credit_limit - @home.debt)
+  @home.debt += amount
+  @home.cash += amount
+  @report.cash.borrowed += amount
+  amount
+}
+
+pub fn Turn.repay(edit self, wanted: Money) -> Money {
+  amount = min(wanted, min(@home.debt, @home.cash))
+  @home.debt -= amount
+  @home.cash -= amount
+  @report.cash.repaid += amount
+  amount
+}
+
+pub fn Turn.pay_bills(edit self) {
+  amount = min(@home.unpaid_bills, @home.cash)
+  @home.unpaid_bills -= amount
+  @home.cash -= amount
+  @report.cash.bills_paid += amount
+}
+
+pub fn Turn.rank_bill_fallbacks(edit self, ranking: [BillFallback]) -> Count {
+  @home.bill_fallbacks = ranking
+  ranking.size
 }
 
 // Meals

@@ -19,6 +19,9 @@ pub type Workdays = Int where 0 <= it <= 1000
 // Coins for one kilogram or one workday.
 pub type Price = Int where 1 <= it <= 1_000_000_000
 
+// Coins in one bill or one loan.
+pub type Sum = Int where 0 <= it <= 1_000_000_000_000
+
 pub const whole = 10_000
 
 // A share in hundredths of a percent, so 250 is 2.5% and 10,000 is everything.

@@ -1,12 +1,15 @@
 // What the game supplies for each week.
 
 import ./herd { Gain }
-import ./units { Count, Days, Kg, Load, Price, Share, Workdays, whole }
+import ./household { BillFallback }
+import ./units { Count, Days, Kg, Load, Money, Price, Share, Sum, Workdays, whole }
 
 pub data Week {
   family: Family,
   market: Market,
   season: Season = Season {},
+  // What falls due this week, such as school fees, rent or medicine.
+  bill: Sum = 0,
   // These are carried out in order, each as far as it can be.
   choices: List<Choice> = [],
 }
@@ -35,6 +38,10 @@ pub data Market {
   daily_wage: Price,
   // The most days of paid work that the family can find this week.
   work_on_offer: Workdays,
+  // The lender won't let the debt grow past this.
+  credit_limit: Sum = 0,
+  // Charged on the debt at the start of the week, and added to the week's bill.
+  weekly_interest: Share = 0,
 }
 
 pub data Season {
@@ -70,3 +77,7 @@ pub type Choice =
   | sell_goats(Count)
   // Buys goats of adult weight.
   | buy_goats(Count)
+  | borrow(Money)
+  | repay(Money)
+  // Replaces the household's `bill_fallbacks`.
+  | rank_bill_fallbacks(List<BillFallback>)

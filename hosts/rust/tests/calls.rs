@@ -9,8 +9,7 @@ fn household(kg: i64) -> Household {
 }
 
 fn week(grain: Prices, choices: Vec<Choice>) -> Week {
-    let market =
-        Market { grain, grain_on_sale: 100, goats: CHEAP, daily_wage: 70, work_on_offer: 8 };
+    let market = Market::with_defaults(grain, 100, CHEAP, 70, 8);
     Week { choices, ..Week::with_defaults(Family { food: 20, workdays: 10 }, market) }
 }
 
