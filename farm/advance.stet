@@ -3,6 +3,7 @@
 import ./bills { BillStep, settle_bills }
 import ./herd { max_goats }
 import ./household { Household }
+import ./meals { FoodStep, feed }
 import ./report { Report }
 import ./turn { Turn }
 import ./units { Count }
@@ -13,6 +14,8 @@ pub data Outcome {
   household: Household,
   // For each of the week's choices, how much of it was done, in that choice's own unit.
   done: List<Count>,
+  // What the family did to find its meals, in order.
+  food_steps: List<FoodStep>,
   // What the family did to pay its bills, in order.
   bill_steps: List<BillStep>,
   report: Report,
@@ -65,12 +68,13 @@ export fn advance(household: Household, week: Week) -> Outcome fails Problem {
 
   // Days that the player left go to ripe crops first, then to the fallbacks, and last to the weeds.
   for index in 0..household.fields.size { _ = turn.harvest(index, week.family.workdays) }
-  turn.eat_spare_grain()
+  food_steps = feed(edit turn)
   bill_steps = settle_bills(edit turn)
   for index in 0..household.fields.size { _ = turn.weed(index, week.family.workdays) }
 
+  turn.record_hunger()
   turn.grow()
-  Outcome { household: turn.home, done, bill_steps, report: turn.report }
+  Outcome { household: turn.home, done, food_steps, bill_steps, report: turn.report }
 }
 
 fn carry_out(edit turn: Turn, choice: Choice) -> Count {
@@ -89,6 +93,7 @@ fn carry_out(edit turn: Turn, choice: Choice) -> Count {
     :buy_goats(count) => turn.buy_goats(count)
     :borrow(amount) => turn.borrow(amount)
     :repay(amount) => turn.repay(amount)
+    :rank_food_fallbacks(ranking) => turn.rank_food_fallbacks(ranking)
     :rank_bill_fallbacks(ranking) => turn.rank_bill_fallbacks(ranking)
   }
 }

@@ -3,7 +3,7 @@
 import ./field { Field }
 import ./herd { Herd }
 import ./store { Store }
-import ./units { Money, Sum }
+import ./units { Money, Share, Sum }
 
 // The whole state of a game. It's plain data, so the caller can save it, or keep it for undo.
 pub data Household {
@@ -15,8 +15,28 @@ pub data Household {
   debt: Sum = 0,
   // Bills and interest that couldn't be paid. They're due again next week.
   unpaid_bills: Money = 0,
+  // The share of the coming week's workdays that's lost to last week's hunger.
+  weakness: Share = 0,
+  // What the family does when spare grain won't cover its meals, first resort first. It never uses
+  // a fallback that isn't listed.
+  food_fallbacks: List<FoodFallback> = [],
   // What the family does when cash won't cover its bills, first resort first.
   bill_fallbacks: List<BillFallback> = [],
 }
+
+pub type FoodFallback =
+  // Buys grain with the cash in hand.
+  | spend_cash
+  // Buys grain with the wages of days that would have gone to weeding, or been idle.
+  | work_for_wages
+  // Buys grain with what the heaviest goats fetch.
+  | sell_goats
+  // Buys grain with a loan.
+  | borrow
+  // Takes up to the week's `kin_grain`.
+  | ask_kin
+  // Goes without up to the family's `can_cut`.
+  | eat_less
+  | eat_seed
 
 pub type BillFallback = sell_grain | work_for_wages | sell_goats | borrow

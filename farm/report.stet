@@ -8,6 +8,9 @@ pub data Report {
   cash: CashBook = CashBook {},
   days: DayBook,
   goats: GoatBook = GoatBook {},
+  hunger: Hunger = Hunger {},
+  // How much of the grain that was eaten had been reserved as seed.
+  seed_eaten: Kg = 0,
   // The interest that was added to the bills.
   interest: Money = 0,
   // What each field's crop lost before it could reach the store.
@@ -18,6 +21,8 @@ pub data Report {
 pub data GrainBook {
   harvested: Kg = 0,
   bought: Kg = 0,
+  // Given by relatives.
+  received: Kg = 0,
   eaten: Kg = 0,
   sown: Kg = 0,
   sold: Kg = 0,
@@ -27,7 +32,7 @@ pub data GrainBook {
 }
 
 pub spec fn GrainBook.net(self) -> Int {
-  @harvested + @bought - (@eaten + @sown + @sold + @given + @lost)
+  @harvested + @bought + @received - (@eaten + @sown + @sold + @given + @lost)
 }
 
 // The money that came in and went out.
@@ -56,12 +61,24 @@ pub data DayBook {
   sowing: Days = 0,
   weeding: Days = 0,
   harvesting: Days = 0,
+  // Lost to last week's hunger.
+  too_weak: Days = 0,
   idle: Days,
 }
 
-pub spec fn DayBook.total(self) -> Int { @wages + @sowing + @weeding + @harvesting + @idle }
+pub spec fn DayBook.total(self) -> Int {
+  @wages + @sowing + @weeding + @harvesting + @too_weak + @idle
+}
 
 // The goats that joined and left the herd.
 pub data GoatBook { born: Count = 0, bought: Count = 0, sold: Count = 0, died: Count = 0 }
 
 pub spec fn GoatBook.net(self) -> Int { @born + @bought - (@sold + @died) }
+
+// The part of the week's meals that wasn't eaten.
+pub data Hunger {
+  // What the family chose to go without, by `eat_less`.
+  cut: Kg = 0,
+  // What no fallback could cover.
+  unmet: Kg = 0,
+}

@@ -1,7 +1,7 @@
 // A week in progress. Only this module can change the household, and each of its actions writes in
 // the books what it did. An action does as much as it can of what's wanted, and returns how much.
 
-import ./household { BillFallback, Household }
+import ./household { BillFallback, FoodFallback, Household }
 import ./report { DayBook, Report }
 import ./units { Count, Days, Kg, Money, whole }
 import ./week { Week }
@@ -49,7 +49,9 @@ spec fn Turn.weeds(self) -> Int { @home.fields.sum(field => field.weeds()) }
 
 pub fn Turn.new(take home: Household, week: Week) -> Turn {
   home.unpaid_bills += week.bill
-  Turn { week, home, report: Report { days: DayBook { idle: week.family.workdays } } }
+  too_weak = week.family.workdays * home.weakness / whole
+  days = DayBook { too_weak, idle: week.family.workdays - too_weak }
+  Turn { week, home, report: Report { days } }
 }
 
 // Grain
@@ -196,13 +198,41 @@ pub fn Turn.rank_bill_fallbacks(edit self, ranking: [BillFallback]) -> Count {
 // Meals
 
 // The part of this week's meals that's still to be found.
-pub fn Turn.shortfall(self) -> Kg { @week.family.food - @report.grain.eaten }
+pub fn Turn.shortfall(self) -> Kg { @week.family.food - @report.grain.eaten - @report.hunger.cut }
 
 pub fn Turn.eat_spare_grain(edit self) {
   @report.grain.eaten += @home.store.take_spare(@shortfall())
 }
 
+pub fn Turn.eat_kin_grain(edit self) {
+  kg = min(@shortfall(), @week.kin_grain - @report.grain.received)
+  @report.grain.received += kg
+  @report.grain.eaten += kg
+}
+
+pub fn Turn.eat_less(edit self) {
+  @report.hunger.cut += min(@shortfall(), @week.family.can_cut - @report.hunger.cut)
+}
+
+pub fn Turn.eat_seed(edit self) {
+  kg = @home.store.take_seed(@shortfall())
+  @report.grain.eaten += kg
+  @report.seed_eaten += kg
+}
+
+pub fn Turn.rank_food_fallbacks(edit self, ranking: [FoodFallback]) -> Count {
+  @home.food_fallbacks = ranking
+  ranking.size
+}
+
 // The end of the week
+
+pub fn Turn.record_hunger(edit self) {
+  family = @week.family
+  missed = family.food - @report.grain.eaten
+  @home.weakness = if missed == 0 { 0 } else { family.hunger_toll * missed / family.food }
+  @report.hunger.unmet = @shortfall()
+}
 
 pub fn Turn.grow(edit self) {
   for edit field in @home.fields { @report.crop_losses.push(field.grow(@week.season)) }

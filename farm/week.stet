@@ -1,7 +1,7 @@
 // What the game supplies for each week.
 
 import ./herd { Gain }
-import ./household { BillFallback }
+import ./household { BillFallback, FoodFallback }
 import ./units { Count, Days, Kg, Load, Money, Price, Share, Sum, Workdays, whole }
 
 pub data Week {
@@ -10,6 +10,8 @@ pub data Week {
   season: Season = Season {},
   // What falls due this week, such as school fees, rent or medicine.
   bill: Sum = 0,
+  // The most grain that relatives would give this week, if they were asked.
+  kin_grain: Load = 0,
   // These are carried out in order, each as far as it can be.
   choices: List<Choice> = [],
 }
@@ -19,7 +21,11 @@ pub data Family {
   // The grain that full meals take.
   food: Load,
   workdays: Workdays,
-}
+  // How much of that food the family is willing to go without, if `eat_less` is ranked.
+  can_cut: Load = 0,
+  // The share of next week's workdays that a week with no food would cost. Less hunger costs less.
+  hunger_toll: Share = 0,
+} where can_cut <= food
 
 // The prices of one kilogram.
 pub data Prices {
@@ -79,5 +85,7 @@ pub type Choice =
   | buy_goats(Count)
   | borrow(Money)
   | repay(Money)
+  // Replaces the household's `food_fallbacks`.
+  | rank_food_fallbacks(List<FoodFallback>)
   // Replaces the household's `bill_fallbacks`.
   | rank_bill_fallbacks(List<BillFallback>)

@@ -1,0 +1,56 @@
+// Feeds the family, from its spare grain and then by its fallbacks.
+
+import ./bills { raise }
+import ./household { BillFallback, FoodFallback }
+import ./turn { Turn }
+import ./units { Kg, Money }
+
+// A fallback that was used, and how much of the shortfall it covered.
+pub data FoodStep { fallback: FoodFallback, covered: Kg }
+
+pub fn feed(edit turn: Turn) -> List<FoodStep> {
+  claim turn.follows(old turn)
+
+  turn.eat_spare_grain()
+
+  // The cash in hand is kept back until `spend_cash` comes up. What other fallbacks raise isn't.
+  var savings = turn.home.cash, steps = List<FoodStep>()
+  for fallback in copy turn.home.food_fallbacks {
+    shortfall = turn.shortfall()
+    if shortfall == 0 { break }
+
+    if fallback is :spend_cash { savings = 0 }
+    fall_back(edit turn, fallback, savings)
+
+    covered = shortfall - turn.shortfall()
+    if covered > 0 { steps.push(FoodStep { fallback, covered }) }
+  }
+
+  steps
+}
+
+fn fall_back(edit turn: Turn, fallback: FoodFallback, savings: Money) {
+  match fallback {
+    :spend_cash => buy_meals(edit turn, savings)
+    :work_for_wages => raise_and_buy_meals(edit turn, :work_for_wages, savings)
+    :sell_goats => raise_and_buy_meals(edit turn, :sell_goats, savings)
+    :borrow => raise_and_buy_meals(edit turn, :borrow, savings)
+    :ask_kin => turn.eat_kin_grain()
+    :eat_less => turn.eat_less()
+    :eat_seed => turn.eat_seed()
+  }
+}
+
+// No money is raised for grain that the market doesn't have.
+fn raise_and_buy_meals(edit turn: Turn, source: BillFallback, savings: Money) {
+  cost = min(turn.shortfall(), turn.grain_on_sale()) * turn.week.market.grain.buy
+  purse = turn.home.cash - savings
+  if cost > purse { raise(edit turn, source, cost - purse) }
+  buy_meals(edit turn, savings)
+}
+
+fn buy_meals(edit turn: Turn, savings: Money) {
+  affordable = (turn.home.cash - savings) / turn.week.market.grain.buy
+  _ = turn.buy_grain(min(turn.shortfall(), affordable))
+  turn.eat_spare_grain()
+}

@@ -1,0 +1,84 @@
+import ../farm/advance { advance }
+import ../farm/field { Crop, Field }
+import ../farm/household { FoodFallback, Household }
+import ../farm/report { DayBook, Hunger }
+import ../farm/week { Week }
+import ./village { herd_of, home_with, millet, week_with }
+
+// It has 2 kg of spare grain for 20 kg of meals.
+fn poor_home(food_fallbacks: [FoodFallback]) -> Household {
+  Household { ..home_with(42, seed: 40, cash: 100), herd: herd_of([7000]), food_fallbacks }
+}
+
+fn lean_week() -> Week {
+  var week = Week { ..week_with([]), kin_grain: 2 }
+  week.family.can_cut = 3
+  week.family.hunger_toll = 5000
+  week.market.work_on_offer = 2
+  week.market.credit_limit = 50
+  week
+}
+
+fn steps(home: Household, week: Week) -> List<(FoodFallback, Int)> {
+  advance(home, week).food_steps.map(step => (step.fallback, Int(step.covered)))
+}
+
+test "seed that's ranked last is eaten after everything else" {
+  expect steps(poor_home(FoodFallback.all), lean_week()) == [
+    (:spend_cash, 3),
+    (:work_for_wages, 5),
+    (:sell_goats, 2),
+    (:borrow, 2),
+    (:ask_kin, 2),
+    (:eat_less, 3),
+    (:eat_seed, 1),
+  ]
+}
+
+test "seed that's ranked first spares everything else" {
+  week = Week { ..lean_week(), choices: [:rank_food_fallbacks(FoodFallback.all.reversed())] }
+  expect steps(poor_home(FoodFallback.all), week) == [(:eat_seed, 18)]
+}
+
+test "a fallback that's ranked twice gives no more" {
+  home = poor_home([:ask_kin, :eat_less, :ask_kin, :eat_less])
+  expect steps(home, lean_week()) == [(:ask_kin, 2), (:eat_less, 3)]
+}
+
+test "a fallback that's ranked ahead of the cash leaves the cash alone" {
+  home = Household { ..poor_home([:sell_goats, :spend_cash]), herd: herd_of([25_000; 4]) }
+  outcome = advance(home, lean_week())
+  expect outcome.report.goats.sold == 3
+  expect outcome.household.cash == 100 + 750 - 18 * 30
+}
+
+test "nothing is sold or borrowed for grain that the market doesn't have" {
+  var week = lean_week()
+  week.market.grain_on_sale = 3
+  outcome = advance(poor_home(FoodFallback.all), week)
+  expect outcome.report.seed_eaten == 10
+  expect outcome.report.goats.sold == 0 and outcome.report.days.wages == 0
+  expect outcome.household.debt == 0
+}
+
+test "working for food takes days from the weeding" {
+  crop = Crop { sown: 20, expected: 600, weeks_left: 3, weeds: 6 }
+  var home = poor_home([:work_for_wages])
+  home.fields = [Field { plot: millet, stage: :growing(crop) }]
+  expect advance(home, week_with([])).report.days == DayBook { wages: 8, weeding: 2, idle: 0 }
+}
+
+test "meals come before bills" {
+  outcome = advance(poor_home([:spend_cash]), Week { ..lean_week(), bill: 100 })
+  expect outcome.report.grain.bought == 3 and outcome.household.unpaid_bills == 90
+}
+
+test "seed that isn't ranked is kept, and the hunger costs the next week's work" {
+  hungry = advance(poor_home([:eat_less]), lean_week())
+  expect hungry.report.hunger == Hunger { cut: 3, unmet: 15 }
+  expect hungry.household.store.seed == 40 and hungry.household.weakness == 4500
+
+  fed = advance(hungry.household, week_with([:reserve_seed(0), :work_for_wages(8)]))
+  expect fed.report.days == DayBook { too_weak: 4, wages: 6, idle: 0 }
+  expect fed.household.weakness == 0
+}
