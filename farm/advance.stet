@@ -46,6 +46,20 @@ export fn advance(household: Household, week: Week) -> Outcome fails Problem {
       and result.report.cash.wages == result.report.days.wages * week.market.daily_wage
   }
 
+  // **Seed.** What outlasts the spoilage stays, unless it's sown, reported as eaten or released.
+  // Turn.eat_seed says when it may be eaten.
+  claim if succeeds { result.household.store.has_its_seed() }
+  claim if succeeds and not week.choices.any(choice => choice is :reserve_seed(_)) {
+    sound_seed = min(household.store.seed, household.store.held() - result.report.grain.lost)
+    result.household.store.seed + result.report.grain.sown + result.report.seed_eaten >= sound_seed
+  }
+
+  // **Hunger.** Every missed meal is reported. Turn.record_hunger says when one may be unmet.
+  claim if succeeds {
+    hunger = result.report.hunger
+    result.report.grain.eaten + hunger.cut + hunger.unmet == week.family.food
+  }
+
   // **Money.**
   claim if succeeds {
     result.household.cash == household.cash + result.report.cash.net()
@@ -72,13 +86,13 @@ export fn advance(household: Household, week: Week) -> Outcome fails Problem {
   bill_steps = settle_bills(edit turn)
   for index in 0..household.fields.size { _ = turn.weed(index, week.family.workdays) }
 
-  turn.record_hunger()
   turn.grow()
   Outcome { household: turn.home, done, food_steps, bill_steps, report: turn.report }
 }
 
 fn carry_out(edit turn: Turn, choice: Choice) -> Count {
   claim turn.follows(old turn)
+  claim choice is :reserve_seed(_) or turn.keeps_seed(old turn)
 
   match choice {
     :sell_grain(kg) => turn.sell_grain(kg)

@@ -9,13 +9,20 @@ import ./units { Kg, Money }
 pub data FoodStep { fallback: FoodFallback, covered: Kg }
 
 pub fn feed(edit turn: Turn) -> List<FoodStep> {
-  claim turn.follows(old turn)
+  proved require turn.home.store.has_its_seed()
+  claim turn.follows(old turn) and turn.keeps_seed(old turn)
 
   turn.eat_spare_grain()
 
   // The cash in hand is kept back until `spend_cash` comes up. What other fallbacks raise isn't.
   var savings = turn.home.cash, steps = List<FoodStep>()
-  for fallback in copy turn.home.food_fallbacks {
+  for rank, fallback in copy turn.home.food_fallbacks {
+    invariant turn.follows(old turn) and turn.keeps_seed(old turn)
+    invariant turn.home.food_fallbacks == old turn.home.food_fallbacks
+    invariant savings == 0
+      or every at in 0..rank { turn.home.food_fallbacks[at] is not :spend_cash }
+    invariant not turn.is_short() or turn.has_tried(rank)
+
     shortfall = turn.shortfall()
     if shortfall == 0 { break }
 
@@ -26,10 +33,27 @@ pub fn feed(edit turn: Turn) -> List<FoodStep> {
     if covered > 0 { steps.push(FoodStep { fallback, covered }) }
   }
 
+  turn.record_hunger()
   steps
 }
 
 fn fall_back(edit turn: Turn, fallback: FoodFallback, savings: Money) {
+  proved require fallback is not :eat_seed
+    or (turn.home.food_fallbacks.find(:eat_seed) is some(rank) and turn.has_tried(rank))
+  proved require turn.has_tried(0)
+  claim turn.follows(old turn) and turn.keeps_seed(old turn)
+  claim turn.home.food_fallbacks == old turn.home.food_fallbacks
+  claim turn.has_tried(0)
+
+  // If that wasn't enough, this fallback is exhausted, and it hasn't revived any other.
+  claim every other: FoodFallback {
+    if turn.is_short()
+        and (other is not :spend_cash or savings == 0)
+        and (other == fallback or (old turn).has_exhausted(other)) {
+      turn.has_exhausted(other)
+    }
+  }
+
   match fallback {
     :spend_cash => buy_meals(edit turn, savings)
     :work_for_wages => raise_and_buy_meals(edit turn, :work_for_wages, savings)

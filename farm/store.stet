@@ -23,6 +23,8 @@ pub data Store {
 // The total for claims, whose arithmetic can't overflow.
 pub spec fn Store.held(self) -> Int { @lots.sum(lot => lot.kg) }
 
+pub spec fn Store.has_its_seed(self) -> Bool { @seed <= @held() }
+
 pub fn Store.total(self) -> Kg { @lots.sum(lot => lot.kg) }
 
 // The grain that isn't reserved as seed.

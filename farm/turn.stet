@@ -12,41 +12,15 @@ pub type Turn {
   pub readonly report: Report,
 }
   claim every pub method { @follows(old self) }
+  // **Seed.**
+  claim every pub method except [age_store, reserve_seed] { @keeps_seed(old self) }
+  claim every pub method except [eat_seed] { @report.seed_eaten == old @report.seed_eaten }
   // **Workdays.** Weeds are cleared only by days that are booked as weeding, one for one.
   claim every pub method except [grow] {
     @weeds() + @report.days.weeding == old (@weeds() + @report.days.weeding)
   }
 
-// Every change since `earlier` is in the books.
-pub spec fn Turn.follows(self, earlier: Turn) -> Bool {
-  identical(@week, earlier.week)
-    and @opening_grain() == earlier.opening_grain()
-    and @opening_cash() == earlier.opening_cash()
-    and @opening_debt() == earlier.opening_debt()
-    and @billed() == earlier.billed()
-    and @opening_goats() == earlier.opening_goats()
-    and @report.days.total() == earlier.report.days.total()
-    and @unearned_wages() == earlier.unearned_wages()
-}
-
-pub spec fn Turn.opening_grain(self) -> Int { @home.store.held() - @report.grain.net() }
-pub spec fn Turn.opening_cash(self) -> Int { @home.cash - @report.cash.net() }
-pub spec fn Turn.opening_goats(self) -> Int { @home.herd.goats.size - @report.goats.net() }
-
-pub spec fn Turn.opening_debt(self) -> Int {
-  @home.debt - @report.cash.borrowed + @report.cash.repaid
-}
-
-pub spec fn Turn.billed(self) -> Int {
-  @home.unpaid_bills + @report.cash.bills_paid - @report.interest
-}
-
-pub spec fn Turn.unearned_wages(self) -> Int {
-  @report.cash.wages - @report.days.wages * @week.market.daily_wage
-}
-
-spec fn Turn.weeds(self) -> Int { @home.fields.sum(field => field.weeds()) }
-
+// Opens the week's books. Its bill falls due, and last week's hunger takes its workdays.
 pub fn Turn.new(take home: Household, week: Week) -> Turn {
   home.unpaid_bills += week.bill
   too_weak = week.family.workdays * home.weakness / whole
@@ -215,9 +189,22 @@ pub fn Turn.eat_less(edit self) {
 }
 
 pub fn Turn.eat_seed(edit self) {
+  // **Seed.** It has to be ranked, and all that's ranked ahead of it has to be exhausted.
+  proved require @home.food_fallbacks.find(:eat_seed) is some(rank) and @has_tried(rank)
+
   kg = @home.store.take_seed(@shortfall())
   @report.grain.eaten += kg
   @report.seed_eaten += kg
+}
+
+pub fn Turn.record_hunger(edit self) {
+  // **Hunger.**
+  proved require not @is_short() or @has_tried(@home.food_fallbacks.size)
+
+  family = @week.family
+  missed = family.food - @report.grain.eaten
+  @home.weakness = if missed == 0 { 0 } else { family.hunger_toll * missed / family.food }
+  @report.hunger.unmet = @shortfall()
 }
 
 pub fn Turn.rank_food_fallbacks(edit self, ranking: [FoodFallback]) -> Count {
@@ -227,13 +214,6 @@ pub fn Turn.rank_food_fallbacks(edit self, ranking: [FoodFallback]) -> Count {
 
 // The end of the week
 
-pub fn Turn.record_hunger(edit self) {
-  family = @week.family
-  missed = family.food - @report.grain.eaten
-  @home.weakness = if missed == 0 { 0 } else { family.hunger_toll * missed / family.food }
-  @report.hunger.unmet = @shortfall()
-}
-
 pub fn Turn.grow(edit self) {
   for edit field in @home.fields { @report.crop_losses.push(field.grow(@week.season)) }
 
@@ -241,3 +221,72 @@ pub fn Turn.grow(edit self) {
   @report.goats.born += born
   @report.goats.died += died
 }
+
+// The terms that the claims use
+
+// Every change since `earlier` is in the books.
+pub spec fn Turn.follows(self, earlier: Turn) -> Bool {
+  identical(@week, earlier.week)
+    and @opening_grain() == earlier.opening_grain()
+    and @opening_cash() == earlier.opening_cash()
+    and @opening_debt() == earlier.opening_debt()
+    and @billed() == earlier.billed()
+    and @opening_goats() == earlier.opening_goats()
+    and @report.days.total() == earlier.report.days.total()
+    and @unearned_wages() == earlier.unearned_wages()
+    and (@home.store.has_its_seed() or not earlier.home.store.has_its_seed())
+}
+
+// Since `earlier`, seed has left the reserve only to be sown, or to be eaten and reported.
+pub spec fn Turn.keeps_seed(self, earlier: Turn) -> Bool {
+  @seed_accounted_for() >= earlier.seed_accounted_for()
+    and @report.grain.lost == earlier.report.grain.lost
+}
+
+pub spec fn Turn.seed_accounted_for(self) -> Int {
+  @home.store.seed + @report.grain.sown + @report.seed_eaten
+}
+
+// The fallback can't cover one more kilogram of this week's meals.
+pub spec fn Turn.has_exhausted(self, fallback: FoodFallback) -> Bool {
+  market = @week.market
+  is_sold_out = @report.grain.bought >= market.grain_on_sale
+  match fallback {
+    :spend_cash => is_sold_out or @home.cash < market.grain.buy
+    :work_for_wages =>
+      is_sold_out or @report.days.idle == 0 or @report.days.wages >= market.work_on_offer
+    :sell_goats => is_sold_out or @home.herd.goats.is_empty()
+    :borrow => is_sold_out or @home.debt >= market.credit_limit
+    :ask_kin => @report.grain.received >= @week.kin_grain
+    :eat_less => @report.hunger.cut >= @week.family.can_cut
+    :eat_seed => @home.store.seed == 0
+  }
+}
+
+// The spare grain is gone, and so are the first `count` of the family's fallbacks.
+pub spec fn Turn.has_tried(self, count: Int) -> Bool {
+  @home.store.held() == @home.store.seed
+    and every rank, fallback in @home.food_fallbacks { rank >= count or @has_exhausted(fallback) }
+}
+
+pub spec fn Turn.is_short(self) -> Bool {
+  @report.grain.eaten + @report.hunger.cut < @week.family.food
+}
+
+pub spec fn Turn.opening_grain(self) -> Int { @home.store.held() - @report.grain.net() }
+pub spec fn Turn.opening_cash(self) -> Int { @home.cash - @report.cash.net() }
+pub spec fn Turn.opening_goats(self) -> Int { @home.herd.goats.size - @report.goats.net() }
+
+pub spec fn Turn.opening_debt(self) -> Int {
+  @home.debt - @report.cash.borrowed + @report.cash.repaid
+}
+
+pub spec fn Turn.billed(self) -> Int {
+  @home.unpaid_bills + @report.cash.bills_paid - @report.interest
+}
+
+pub spec fn Turn.unearned_wages(self) -> Int {
+  @report.cash.wages - @report.days.wages * @week.market.daily_wage
+}
+
+spec fn Turn.weeds(self) -> Int { @home.fields.sum(field => field.weeds()) }
