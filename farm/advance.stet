@@ -137,4 +137,5 @@ fn is_too_large(household: Household) -> Bool {
     or household.fields.any(field => field.weeds() > max_weeds)
     or household.herd.goats.size > max_goats
     or household.cash > max_money
+    or household.unpaid_bills > max_money
 }

@@ -4,7 +4,7 @@ import ./units { Count, Money, Price, Weeks }
 
 pub const max_goats = 1_000_000
 
-pub type Room = Int where 0 <= it <= max_goats
+pub type HeadCount = Int where 0 <= it <= max_goats
 pub type Grams = Int where 1000 <= it <= 1_000_000
 
 // The grams that a goat gains in a week, which is negative when it loses weight.
@@ -27,7 +27,7 @@ pub data Breed {
 pub data Herd {
   breed: Breed,
   // No goat is born or bought while the herd has this many.
-  room: Room,
+  room: HeadCount,
   goats: List<Goat> = [],
 }
 

@@ -123,7 +123,8 @@ pub fn Turn.sell_goats(edit self, wanted: Count, target: Money = Int.max_value()
 }
 
 pub fn Turn.buy_goats(edit self, wanted: Count) -> Count {
-  (count, cost) = @home.herd.buy(wanted, @home.cash, @week.market.goats.buy)
+  on_sale = @week.market.goats_on_sale - @report.goats.bought
+  (count, cost) = @home.herd.buy(min(wanted, on_sale), @home.cash, @week.market.goats.buy)
   @home.cash -= cost
   @report.goats.bought += count
   @report.cash.goat_purchases += cost

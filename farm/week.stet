@@ -1,6 +1,6 @@
 // What the game supplies for each week.
 
-import ./herd { Gain }
+import ./herd { Gain, HeadCount }
 import ./household { BillFallback, FoodFallback }
 import ./units { Count, Days, Kg, Load, Money, Price, Share, Sum, Workdays, whole }
 
@@ -41,6 +41,8 @@ pub data Market {
   grain_on_sale: Load,
   // Goats are priced by their live weight.
   goats: Prices,
+  // The most goats that the family can buy this week.
+  goats_on_sale: HeadCount,
   daily_wage: Price,
   // The most days of paid work that the family can find this week.
   work_on_offer: Workdays,

@@ -36,6 +36,7 @@ pub fn week_with(choices: [Choice]) -> Week {
       grain: Prices { buy: 30, sell: 20 },
       grain_on_sale: 100,
       goats: Prices { buy: 12, sell: 10 },
+      goats_on_sale: 3,
       daily_wage: 70,
       work_on_offer: 8,
     },

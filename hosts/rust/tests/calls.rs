@@ -9,7 +9,7 @@ fn household(kg: i64) -> Household {
 }
 
 fn week(grain: Prices, choices: Vec<Choice>) -> Week {
-    let market = Market::with_defaults(grain, 100, CHEAP, 70, 8);
+    let market = Market::with_defaults(grain, 100, CHEAP, 3, 70, 8);
     Week { choices, ..Week::with_defaults(Family::with_defaults(20, 10), market) }
 }
 

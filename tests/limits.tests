@@ -1,0 +1,111 @@
+// Whatever the caller's types allow is played or refused, and never overflows.
+
+import ../farm/advance { advance }
+import ../farm/field { Crop, Field, Plot }
+import ../farm/herd { Breed, Goat, Herd }
+import ../farm/household { BillFallback, FoodFallback, Household }
+import ../farm/store { Lot, Store }
+import ../farm/units { whole }
+import ../farm/week { Family, Market, Prices, Season, Week }
+
+const million = 1_000_000
+const billion = 1_000_000_000
+const everything = Int.max_value()
+
+test "any weeks can be played from any household" (start: Household, weeks: List<Week>) {
+  var home = start
+  for week in weeks {
+    outcome = advance(home, week) catch problem {
+      // What's refused is mended or skipped, so that the later weeks are still played.
+      if problem is :seed_not_in_store { home.store.seed = home.store.total() }
+      continue
+    }
+
+    expect outcome.done.size == week.choices.size
+    expect outcome.report.crop_losses.size == home.fields.size
+    home = outcome.household
+  }
+}
+
+fn largest_household() -> Household {
+  plot = Plot {
+    seed: million,
+    yield_per_kg: 1000,
+    weeks_to_ripen: everything,
+    sown_per_day: million,
+    harvested_per_day: million,
+    weekly_weeds: 1000,
+    weed_loss: million,
+  }
+
+  crop = Crop { sown: million, expected: billion, weeks_left: 9, weeds: billion }
+  lot = Lot { kg: billion, weeks_old: billion, spoiling: whole - 1 }
+  Household {
+    store: Store { lots: [lot] },
+    herd: Herd {
+      breed: Breed { birth_grams: million, adult_grams: million, weeks_per_kid: everything },
+      room: million,
+      goats: List.filled(million, Goat { grams: million, weeks_bred: everything }),
+    },
+    cash: billion * billion,
+    fields: [
+      Field { plot },
+      Field { plot, stage: :growing(crop) },
+      Field { plot, stage: :ripe(billion) },
+    ],
+    debt: million * million,
+    unpaid_bills: billion * billion,
+    food_fallbacks: FoodFallback.all,
+    bill_fallbacks: BillFallback.all,
+  }
+}
+
+fn largest_week() -> Week {
+  prices = Prices { buy: billion, sell: billion }
+  Week {
+    family: Family { food: million, workdays: 1000, can_cut: million, hunger_toll: whole },
+    market: Market {
+      grain: prices,
+      grain_on_sale: million,
+      goats: prices,
+      goats_on_sale: million,
+      daily_wage: billion,
+      work_on_offer: 1000,
+      weekly_interest: whole,
+    },
+    season: Season { can_sow: true, grazing: million },
+    bill: million * million,
+    choices: [
+      :sow(0, everything),
+      :harvest(2, everything),
+      :sell_grain(everything),
+      :sell_goats(everything),
+    ],
+  }
+}
+
+test "the largest household can sell everything at the highest prices" {
+  outcome = advance(largest_household(), largest_week())
+  expect outcome.done == [million, 999, 1998 * million, million]
+  expect advance(outcome.household, largest_week()) fails :too_large
+}
+
+test "the oldest grain can spoil at the highest rate" {
+  var home = largest_household()
+  home.store.loss_rise = whole
+  expect advance(home, Week { ..largest_week(), choices: [] }).report.grain.lost == billion
+}
+
+test "trading goats back and forth stops when the market has none left" {
+  var week = Week { ..largest_week(), choices: [] }
+  for _ in 0..10 {
+    week.choices += [:sell_goats(everything), :buy_goats(everything)]
+  }
+
+  expect advance(largest_household(), week).done[..5] == [million, million, million, 0, 0]
+}
+
+test "bills that are too large to add to are refused" {
+  home = Household { ..largest_household(), unpaid_bills: everything - 3 }
+  expect advance(home, largest_week()) fails :too_large
+}
