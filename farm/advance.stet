@@ -21,7 +21,7 @@ pub data Outcome {
   report: Report,
 }
 
-pub type Problem = no_such_field(Size) | seed_not_in_store | too_large
+pub type Problem = no_such_field(Size) | seed_not_in_store | too_large | different_lengths
 
 pub Problem is Shown {
   fn text(self) -> Text {
@@ -29,6 +29,7 @@ pub Problem is Shown {
       :no_such_field(index) => "the household has no field {index}"
       :seed_not_in_store => "more seed is reserved than the store holds"
       :too_large => "the household holds more than a week's arithmetic can count"
+      :different_lengths => "the plans to compare have different numbers of weeks"
     }
   }
 }

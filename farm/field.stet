@@ -53,6 +53,11 @@ pub fn Field.ripe(self) -> Standing {
   if @stage is :ripe(kg) { kg } else { 0 }
 }
 
+// The harvest that's in the field, ripe or not, if nothing more is lost.
+pub fn Field.standing(self) -> Standing {
+  if @stage is :growing(crop) { crop.expected } else { @ripe() }
+}
+
 pub fn Field.sow(edit self, kg: Load) {
   require 0 < kg <= @room_for_seed()
 

@@ -3,6 +3,7 @@
 import ../farm/advance { advance }
 import ../farm/field { Crop, Field, Plot }
 import ../farm/herd { Breed, Goat, Herd }
+import ../farm/hindsight { compare }
 import ../farm/household { BillFallback, FoodFallback, Household }
 import ../farm/store { Lot, Store }
 import ../farm/units { whole }
@@ -108,4 +109,10 @@ test "trading goats back and forth stops when the market has none left" {
 test "bills that are too large to add to are refused" {
   home = Household { ..largest_household(), unpaid_bills: everything - 3 }
   expect advance(home, largest_week()) fails :too_large
+}
+
+test "the largest household can be valued" {
+  kept = Week { ..largest_week(), choices: [] }
+  spoiled = Week { ..kept, season: Season { store_loss: whole } }
+  expect compare(largest_household(), [spoiled], [kept])[0].cost == billion * billion
 }

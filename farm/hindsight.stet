@@ -1,0 +1,103 @@
+// Finds what earlier choices have cost, by replaying the same weeks without them.
+
+import ./advance { Outcome, Problem, advance }
+import ./household { Household }
+import ./report { Report }
+import ./week { Choice, Market, Week }
+
+// The difference that playing one way made. Each figure is a total so far, less the same total for
+// the other way, so a negative one means less.
+pub data Effect {
+  // How much poorer the household is, in coins. That counts cash, less debt and unpaid bills, with
+  // grain, standing crops and goats at the latest week's selling prices. It doesn't count hunger.
+  cost: i128 = 0,
+  // Kilograms of meals that were cut or unmet.
+  hunger: i128 = 0,
+  seed_eaten: i128 = 0,
+  grain_harvested: i128 = 0,
+  grain_sold: i128 = 0,
+  grain_bought: i128 = 0,
+  grain_spoiled: i128 = 0,
+  crop_lost_to_weeds: i128 = 0,
+  goats_sold: i128 = 0,
+  earned_from_grain: i128 = 0,
+  spent_on_grain: i128 = 0,
+  wages: i128 = 0,
+  interest: i128 = 0,
+}
+
+pub data LaterCost {
+  // The week's position in the list of weeks, and the choice's position in that week.
+  week: Size,
+  position: Size,
+  choice: Choice,
+  effect: Effect,
+}
+
+// Returns, for each choice in order, the difference that it has made by the end of the last week.
+// `start` is the household before the first of the weeks.
+export fn later_costs(start: Household, weeks: [Week]) -> List<LaterCost> fails Problem {
+  outcomes = play(start, weeks)
+  var costs = List<LaterCost>()
+  for week in 0..weeks.size {
+    home = if week == 0 { start } else { outcomes[week - 1].household }
+    for position, choice in weeks[week].choices {
+      var without = copy weeks[week..]
+      _ = without[0].choices.remove(position)
+      effects = running_effects(weeks[week..], outcomes[week..], play(home, without))
+      costs.push(LaterCost { week, position, choice, effect: effects[effects.size - 1] })
+    }
+  }
+
+  costs
+}
+
+// Returns, for each week, the difference that playing `played` and not `other` has made by its end.
+export fn compare(start: Household, played: [Week], other: [Week]) -> List<Effect> fails Problem {
+  if played.size != other.size { fail :different_lengths }
+  running_effects(played, play(start, played), play(start, other))
+}
+
+fn play(take home: Household, weeks: [Week]) -> List<Outcome> {
+  var outcomes = List<Outcome>()
+  for week in weeks {
+    outcome = advance(home, week)
+    home = outcome.household
+    outcomes.push(outcome)
+  }
+
+  outcomes
+}
+
+fn running_effects(weeks: [Week], played: [Outcome], other: [Outcome]) -> List<Effect> {
+  var effect = Effect {}, effects = List<Effect>()
+  for at, week in weeks {
+    effect.add(played[at].report, 1)
+    effect.add(other[at].report, -1)
+    effect.cost = worth(other[at].household, week.market) - worth(played[at].household, week.market)
+    effects.push(effect)
+  }
+
+  effects
+}
+
+fn Effect.add(edit self, report: Report, sign: i128) {
+  @hunger += sign * (report.hunger.cut + report.hunger.unmet)
+  @seed_eaten += sign * report.seed_eaten
+  @grain_harvested += sign * report.grain.harvested
+  @grain_sold += sign * report.grain.sold
+  @grain_bought += sign * report.grain.bought
+  @grain_spoiled += sign * report.grain.lost
+  @crop_lost_to_weeds += sign * report.crop_losses.sum(loss => loss.to_weeds)
+  @goats_sold += sign * report.goats.sold
+  @earned_from_grain += sign * report.cash.grain_sales
+  @spent_on_grain += sign * report.cash.grain_purchases
+  @wages += sign * report.cash.wages
+  @interest += sign * report.interest
+}
+
+fn worth(home: Household, market: Market) -> i128 {
+  grain = i128(home.store.total()) + home.fields.sum(field => field.standing())
+  goats = home.herd.goats.sum(goat => goat.value(market.goats.sell))
+  grain * market.grain.sell + goats + home.cash - home.debt - home.unpaid_bills
+}
