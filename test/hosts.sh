@@ -1,6 +1,9 @@
 #!/bin/sh
 set -eu
 
-# Builds the crate and runs the Rust caller's tests. It runs in the package's folder.
+# Builds the crate and runs the Rust caller and its tests. It runs in the package's folder.
 stet build --lib rust harvest.stet -o dist/rust
 cargo test --offline --quiet --manifest-path hosts/rust/Cargo.toml
+
+printed=$(cargo run --offline --quiet --manifest-path hosts/rust/Cargo.toml)
+echo "$printed" | grep -q 'week 1, SellGrain(400): gained'
