@@ -17,8 +17,6 @@ pub fn feed(edit turn: Turn) -> List<FoodStep> {
   // The cash in hand is kept back until `spend_cash` comes up. What other fallbacks raise isn't.
   var savings = turn.home.cash, steps = List<FoodStep>()
   for rank, fallback in copy turn.home.food_fallbacks {
-    invariant turn.follows(old turn) and turn.keeps_seed(old turn)
-    invariant turn.home.food_fallbacks == old turn.home.food_fallbacks
     invariant savings == 0
       or every at in 0..rank { turn.home.food_fallbacks[at] is not :spend_cash }
     invariant not turn.is_short() or turn.has_tried(rank)

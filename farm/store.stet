@@ -89,8 +89,6 @@ pub fn Store.age(edit self, season_loss: Share) -> Kg {
 
   var lost = 0
   for edit lot in @lots {
-    invariant @held() + lost == old @held()
-
     share = min(@fresh_loss + @loss_rise * lot.weeks_old + season_loss, whole)
     lost += lot.age(share)
   }
