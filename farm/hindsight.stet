@@ -1,6 +1,6 @@
 // Finds what earlier choices have cost, by replaying the same weeks without them.
 
-import ./advance { Outcome, Problem, advance }
+import ../harvest { Outcome, Problem, advance }
 import ./household { Household }
 import ./report { Report }
 import ./week { Choice, Market, Week }

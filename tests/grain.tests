@@ -1,4 +1,4 @@
-import ../farm/advance { advance }
+import ../harvest { advance }
 import ../farm/report { CashBook, GrainBook }
 import ./village { home_with, week_with }
 

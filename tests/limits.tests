@@ -1,6 +1,6 @@
 // Whatever the caller's types allow is played or refused, and never overflows.
 
-import ../farm/advance { advance }
+import ../harvest { advance }
 import ../farm/field { Crop, Field, Plot }
 import ../farm/herd { Breed, Goat, Herd }
 import ../farm/hindsight { compare }

@@ -1,4 +1,4 @@
-import ../farm/advance { advance }
+import ../harvest { advance }
 import ../farm/field { Crop, Field }
 import ../farm/household { FoodFallback, Household }
 import ../farm/report { DayBook, Hunger }

@@ -1,6 +1,6 @@
 // Compares a week's fallbacks with a plain model, which finds one kilogram or one coin at a time.
 
-import ../farm/advance { advance }
+import ../harvest { advance }
 import ../farm/field { Crop, Field }
 import ../farm/herd { Breed, Herd }
 import ../farm/household { BillFallback, FoodFallback, Household }

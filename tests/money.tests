@@ -1,4 +1,4 @@
-import ../farm/advance { advance }
+import ../harvest { advance }
 import ../farm/bills { BillStep }
 import ../farm/household { BillFallback, Household }
 import ../farm/report { CashBook, GoatBook }

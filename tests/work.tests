@@ -1,4 +1,4 @@
-import ../farm/advance { advance }
+import ../harvest { advance }
 import ../farm/field { Crop, CropLoss, Field, Stage }
 import ../farm/household { Household }
 import ../farm/report { DayBook }

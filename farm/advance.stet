@@ -1,142 +1,0 @@
-// Plays one week, from the aging of the store to the growth of the fields.
-
-import ./bills { BillStep, settle_bills }
-import ./herd { max_goats }
-import ./household { Household }
-import ./meals { FoodStep, feed }
-import ./report { Report }
-import ./turn { Turn }
-import ./units { Count }
-import ./week { Choice, Week }
-
-pub data Outcome {
-  // The household at the end of the week, to pass in with the next one.
-  household: Household,
-  // For each of the week's choices, how much of it was done, in that choice's own unit.
-  done: List<Count>,
-  // What the family did to find its meals, in order.
-  food_steps: List<FoodStep>,
-  // What the family did to pay its bills, in order.
-  bill_steps: List<BillStep>,
-  report: Report,
-}
-
-pub type Problem = no_such_field(Size) | seed_not_in_store | too_large | different_lengths
-
-pub Problem is Shown {
-  fn text(self) -> Text {
-    match self {
-      :no_such_field(index) => "the household has no field {index}"
-      :seed_not_in_store => "more seed is reserved than the store holds"
-      :too_large => "the household holds more than a week's arithmetic can count"
-      :different_lengths => "the plans to compare have different numbers of weeks"
-    }
-  }
-}
-
-// Plays one week. The same household and week always give the same outcome.
-export fn advance(household: Household, week: Week) -> Outcome fails Problem {
-  // **Grain.**
-  claim if succeeds {
-    result.household.store.held() == household.store.held() + result.report.grain.net()
-  }
-
-  // **Workdays.**
-  claim if succeeds {
-    result.report.days.total() == week.family.workdays
-      and result.report.cash.wages == result.report.days.wages * week.market.daily_wage
-  }
-
-  // **Seed.** What outlasts the spoilage stays, unless it's sown, reported as eaten or released.
-  // Turn.eat_seed says when it may be eaten.
-  claim if succeeds { result.household.store.has_its_seed() }
-  claim if succeeds and not week.choices.any(choice => choice is :reserve_seed(_)) {
-    sound_seed = min(household.store.seed, household.store.held() - result.report.grain.lost)
-    result.household.store.seed + result.report.grain.sown + result.report.seed_eaten >= sound_seed
-  }
-
-  // **Hunger.** Every missed meal is reported. Turn.record_hunger says when one may be unmet.
-  claim if succeeds {
-    hunger = result.report.hunger
-    result.report.grain.eaten + hunger.cut + hunger.unmet == week.family.food
-  }
-
-  // **Money.**
-  claim if succeeds {
-    result.household.cash == household.cash + result.report.cash.net()
-      and result.household.debt
-        == household.debt + result.report.cash.borrowed - result.report.cash.repaid
-      and result.household.unpaid_bills + result.report.cash.bills_paid
-        == household.unpaid_bills + week.bill + result.report.interest
-  }
-
-  claim if succeeds {
-    result.household.herd.goats.size == household.herd.goats.size + result.report.goats.net()
-  }
-
-  if find_problem(household, week) is some(problem) { fail problem }
-
-  var turn = Turn.new(household, week), done = List<Count>()
-  turn.age_store()
-  turn.charge_interest()
-  for choice in week.choices { done.push(carry_out(edit turn, choice)) }
-
-  // Days that the player left go to ripe crops first, then to the fallbacks, and last to the weeds.
-  for index in 0..household.fields.size { _ = turn.harvest(index, week.family.workdays) }
-  food_steps = feed(edit turn)
-  bill_steps = settle_bills(edit turn)
-  for index in 0..household.fields.size { _ = turn.weed(index, week.family.workdays) }
-
-  turn.grow()
-  Outcome { household: turn.home, done, food_steps, bill_steps, report: turn.report }
-}
-
-fn carry_out(edit turn: Turn, choice: Choice) -> Count {
-  claim turn.follows(old turn)
-  claim choice is :reserve_seed(_) or turn.keeps_seed(old turn)
-
-  match choice {
-    :sell_grain(kg) => turn.sell_grain(kg)
-    :buy_grain(kg) => turn.buy_grain(kg)
-    :give_grain(kg) => turn.give_grain(kg)
-    :reserve_seed(kg) => turn.reserve_seed(kg)
-    :work_for_wages(days) => turn.work_for_wages(days)
-    :sow(field, kg) => turn.sow(field, kg)
-    :weed(field, days) => turn.weed(field, days)
-    :harvest(field, days) => turn.harvest(field, days)
-    :sell_goats(count) => turn.sell_goats(count)
-    :buy_goats(count) => turn.buy_goats(count)
-    :borrow(amount) => turn.borrow(amount)
-    :repay(amount) => turn.repay(amount)
-    :rank_food_fallbacks(ranking) => turn.rank_food_fallbacks(ranking)
-    :rank_bill_fallbacks(ranking) => turn.rank_bill_fallbacks(ranking)
-  }
-}
-
-fn find_problem(household: Household, week: Week) -> Problem? {
-  if is_too_large(household) { return :too_large }
-  if household.store.seed > household.store.total() { return :seed_not_in_store }
-  for choice in week.choices {
-    :sow(field, _) | :weed(field, _) | :harvest(field, _) = choice else continue
-    if field >= household.fields.size { return :no_such_field(field) }
-  }
-
-  none
-}
-
-// What builds up over the weeks can't be limited by a type. With no more than these, a week that
-// sells everything at the highest price still fits in 64 bits.
-const max_stored = 1_000_000_000
-const max_age = 1_000_000_000
-const max_weeds = 1_000_000_000
-const max_money = 1_000_000_000_000_000_000
-
-fn is_too_large(household: Household) -> Bool {
-  lots = household.store.lots
-  lots.sum(lot => i128(lot.kg)) > max_stored
-    or lots.any(lot => lot.weeks_old > max_age)
-    or household.fields.any(field => field.weeds() > max_weeds)
-    or household.herd.goats.size > max_goats
-    or household.cash > max_money
-    or household.unpaid_bills > max_money
-}
