@@ -37,6 +37,16 @@ pub Problem is Shown {
 
 // Plays one week. The same household and week always give the same outcome.
 export fn advance(household: Household, week: Week) -> Outcome fails Problem {
+  // A week is never refused for poverty, or for a choice that can't be carried out in full.
+  claim succeeds
+    == (not is_too_large(household)
+      and household.store.has_its_seed()
+      and every choice in week.choices {
+        if choice is :sow(field, _) | :weed(field, _) | :harvest(field, _) {
+          field < household.fields.size
+        }
+      })
+
   // **Grain.**
   claim if succeeds {
     result.household.store.held() == household.store.held() + result.report.grain.net()
