@@ -13,3 +13,16 @@
 4. **Money.** Every coin is accounted for, and the family never spends what it doesn't have.
 5. **Hunger.** Nobody goes hungry while there's spare grain, or a ranked fallback that could still help.
 6. **Hindsight.** A choice is blamed only for what would have gone differently without it.
+
+## Other rules
+- The oldest grain is used first. Grain that's bought counts as fresh.
+- The seed reserve isn't refilled by a harvest or a purchase. The player sets it again.
+- Sowing or harvesting for part of a day takes the whole day.
+- Free days go to the fields in the order that the household lists them.
+- A field that's sown in part can't be topped up. A crop with nothing left to yield leaves its field fallow.
+- A fallback raises no money for grain that the market doesn't have.
+- Cash in hand, including this week's chosen wages, buys meals only once `spend_cash` comes up in the ranking.
+- Selling grain for a bill may take all but the seed, including what next week's meals would have needed.
+- Interest is rounded up, and isn't charged on unpaid bills. A loan is repaid only when the player chooses.
+- Meals that are cut weaken the family as much as meals that are unmet, for one week. Nobody dies.
+- The heaviest goats are sold first. Only goats at their adult weight breed, and one that wastes below its birth weight dies.
