@@ -1,7 +1,8 @@
-import ../farm/field { Field }
+import ../harvest { advance }
+import ../farm/field { Crop, Field }
 import ../farm/hindsight { Effect, LaterCost, compare, later_costs }
 import ../farm/household { BillFallback, FoodFallback, Household }
-import ../farm/week { Choice, Prices, Season, Week }
+import ../farm/week { Choice, Family, Prices, Season, Week }
 import ./village { herd_of, home_with, millet, week_with }
 
 fn dear_week() -> Week {
@@ -64,6 +65,38 @@ test "a gift can cost a goat, the seed and some meals" {
     grain_bought: 3,
     spent_on_grain: 90,
   }
+}
+
+test "meals that are cut count as hunger, as much as those that are unmet" {
+  start = Household { ..home_with(20), food_fallbacks: [:eat_less] }
+  var week = week_with([:give_grain(8)])
+  week.family.can_cut = each(0, 5, 8)
+  expect later_costs(start, [week])[0].effect == Effect { hunger: 8 }
+}
+
+test "a ripe crop that's left in the field is worth as much as grain in the store" {
+  start = Household { ..home_with(100), fields: [Field { plot: millet, stage: :ripe(500) }] }
+  week = week_with([:work_for_wages(8)])
+  expect later_costs(start, [week])[0].effect
+    == Effect { cost: -560, wages: 560, grain_harvested: -400 }
+
+  // Birds take a tenth of the 400 kg that are left.
+  with_birds = Week { ..week, season: Season { crop_loss: 1000 } }
+  expect later_costs(start, [with_birds])[0].effect.cost == 40 * 20 - 560
+}
+
+test "the weeds aren't blamed for what the weather took" {
+  crop = Crop { sown: 20, expected: 600, weeks_left: 3, weeds: 10 }
+  start = Household { ..home_with(100), fields: [Field { plot: millet, stage: :growing(crop) }] }
+  hail = Week { ..week_with([:work_for_wages(8)]), season: Season { crop_loss: 5000 } }
+
+  // The weeds take 24 kg, half of which the hail would have taken anyway.
+  expect later_costs(start, [hail])[0].effect
+    == Effect { cost: 12 * 20 - 560, wages: 560, crop_lost_to_weeds: 24 }
+}
+
+test "both plans are valued at the prices of the one that was played" {
+  expect compare(home_with(50), [dear_week()], [week_with([:give_grain(10)])])[0].cost == -10 * 45
 }
 
 fn week_with_credit(choices: [Choice]) -> Week {
@@ -132,4 +165,104 @@ test "a choice that did nothing is blamed for nothing" (
   var weeks = [busy_week(first)] + rest.map(choices => busy_week(choices))
   weeks[0].choices.insert(0, :repay(100))  // There's no debt yet.
   expect later_costs(busy_home(), weeks)[0].effect == Effect {}
+}
+
+// A plain model, which shares none of hindsight.stet's sums. Where it can, it works a figure out
+// from the week and the household, and not from the line of the report that the library adds up.
+
+// The totals of one way of playing. Its `cost` is the household's wealth at the end, negated.
+fn totals(take home: Household, weeks: [Week]) -> Effect {
+  var total = Effect {}
+  for week in weeks {
+    outcome = advance(home, week)
+    report = outcome.report
+    total.hunger += week.family.food - report.grain.eaten
+    total.seed_eaten += report.seed_eaten
+    total.grain_harvested += report.grain.harvested
+    total.grain_sold += report.grain.sold
+    total.grain_bought += report.grain.bought
+    total.grain_spoiled += report.grain.lost
+    for loss in report.crop_losses { total.crop_lost_to_weeds += loss.to_weeds }
+    total.goats_sold += report.goats.sold
+    total.earned_from_grain += report.grain.sold * week.market.grain.sell
+    total.spent_on_grain += report.grain.bought * week.market.grain.buy
+    total.wages += report.days.wages * week.market.daily_wage
+    total.interest += (home.debt * week.market.weekly_interest + 9999) / 10_000
+    home = outcome.household
+    total.cost = -wealth(home, week)
+  }
+
+  total
+}
+
+fn wealth(home: Household, week: Week) -> Int {
+  var coins = home.cash - home.debt - home.unpaid_bills
+  for lot in home.store.lots { coins += lot.kg * week.market.grain.sell }
+  for goat in home.herd.goats { coins += goat.grams * week.market.goats.sell / 1000 }
+  for field in home.fields {
+    coins += week.market.grain.sell * match field.stage {
+      :fallow => 0
+      :growing(crop) => crop.expected
+      :ripe(kg) => kg
+    }
+  }
+
+  coins
+}
+
+fn difference(start: Household, played: [Week], other: [Week]) -> Effect {
+  a = totals(start, played)
+  b = totals(start, other)
+  Effect {
+    cost: a.cost - b.cost,
+    hunger: a.hunger - b.hunger,
+    seed_eaten: a.seed_eaten - b.seed_eaten,
+    grain_harvested: a.grain_harvested - b.grain_harvested,
+    grain_sold: a.grain_sold - b.grain_sold,
+    grain_bought: a.grain_bought - b.grain_bought,
+    grain_spoiled: a.grain_spoiled - b.grain_spoiled,
+    crop_lost_to_weeds: a.crop_lost_to_weeds - b.crop_lost_to_weeds,
+    goats_sold: a.goats_sold - b.goats_sold,
+    earned_from_grain: a.earned_from_grain - b.earned_from_grain,
+    spent_on_grain: a.spent_on_grain - b.spent_on_grain,
+    wages: a.wages - b.wages,
+    interest: a.interest - b.interest,
+  }
+}
+
+type Few = Int where 0 <= it <= 6
+type Choices = List<Choice> where it.size <= 4
+
+// A week in which food and days are short, so that one choice moves many of the figures.
+type HardWeek { choices: Choices, workdays: Few, price: Few, on_sale: Few, weather: Few }
+type HardWeeks = List<HardWeek> where it.size <= 6
+
+fn HardWeek.week(self) -> Week {
+  var week = busy_week(@choices)
+  week.family = Family { food: 40, workdays: @workdays, can_cut: 7, hunger_toll: 5000 }
+  week.market.grain = Prices { buy: 30 + @price, sell: 20 + @price }
+  week.market.goats.sell += @price
+  week.market.grain_on_sale = @on_sale * 5
+  week.season.crop_loss = @weather * 500
+  week
+}
+
+test "every figure agrees with a plain model" (plan: HardWeeks, ranking: List<FoodFallback>) {
+  crop = Crop { sown: 20, expected: 600, weeks_left: 3, weeds: 5 }
+  var start = Household { ..busy_home(), food_fallbacks: ranking + FoodFallback.all }
+  start.fields[0].stage = :growing(crop)
+  start.fields.push(Field { plot: millet, stage: :growing(crop) })
+  weeks = plan.map(hard => hard.week())
+
+  costs = later_costs(start, weeks)
+  expect costs.size == weeks.sum(week => week.choices.size)
+  for later in costs {
+    var other = copy weeks
+    expect other[later.week].choices.remove(later.position) == later.choice
+    expect later.effect == difference(start, weeks, other)
+  }
+
+  passive = weeks.map(week => Week { ..week, choices: [] })
+  expect compare(start, weeks, passive)
+    == List.filled_by(weeks.size, at => difference(start, weeks[..at + 1], passive[..at + 1]))
 }
