@@ -21,6 +21,27 @@ test "days that aren't given a job harvest first, and then weed" {
   expect outcome.report.grain.harvested == 260
 }
 
+test "free days harvest the fields in the order that they're listed" {
+  outcome = advance(farm_with([:ripe(310), :ripe(400), :ripe(50)]), week_with([]))
+  expect outcome.household.fields.map(field => field.stage) == [:fallow, :ripe(250), :ripe(50)]
+}
+
+fn lost_to_weeds(choices: [Choice]) -> List<Int> {
+  outcome = advance(farm_with([weedy, weedy, weedy]), week_with(choices))
+  outcome.report.crop_losses.map(loss => Int(loss.to_weeds))
+}
+
+test "free days weed the fields in the order that they're listed" {
+  expect lost_to_weeds([]) == [0, 6, 18]
+}
+
+test "chosen work goes to the field that's named" {
+  expect lost_to_weeds([:weed(2, 5)]) == [3, 18, 3]
+
+  outcome = advance(farm_with([:ripe(500), :ripe(500)]), week_with([:harvest(1, 7)]))
+  expect outcome.household.fields.map(field => field.stage) == [:ripe(350), :ripe(150)]
+}
+
 test "a day of wages isn't there to weed" {
   outcome = advance(farm_with([weedy]), week_with([:work_for_wages(7), :weed(0, 6)]))
   expect outcome.done == [7, 3]
