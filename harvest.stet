@@ -1,6 +1,7 @@
 // Advances a farming household week by week. Importing hindsight adds its exports to the crate.
 
 import ./farm/bills { BillStep, settle_bills }
+import ./farm/field_books { FieldBook, add_up_to, books_since, closing_book, sown_in }
 import ./farm/herd { max_goats }
 import ./farm/hindsight
 import ./farm/household { Household }
@@ -52,6 +53,15 @@ export fn advance(household: Household, week: Week) -> Outcome fails Problem {
     result.household.store.held() == household.store.held() + result.report.grain.net()
   }
 
+  // **Fields.** What has left each field was lost, or else was ripe and reached the store. Sowing
+  // and harvesting took the days that each field's kilograms need.
+  claim if succeeds {
+    books = field_books(household, week, result)
+    books.size == household.fields.size
+      and add_up_to(books, result.report)
+      and every at, field in household.fields { 0 <= books[at].reaped <= field.ripe() }
+  }
+
   // **Workdays.**
   claim if succeeds {
     result.report.days.total() == week.family.workdays
@@ -87,24 +97,56 @@ export fn advance(household: Household, week: Week) -> Outcome fails Problem {
 
   if find_problem(household, week) is some(problem) { fail problem }
 
-  var turn = Turn.new(household, week), done = List<Count>()
+  var turn = Turn.new(household, week)
   turn.age_store()
   turn.charge_interest()
-  for choice in week.choices { done.push(carry_out(edit turn, choice)) }
+  prove turn.has_balanced_fields()
+  done = carry_out_choices(edit turn)
 
   // Days that the player left go to ripe crops first, then to the fallbacks, and last to the weeds.
-  for index in 0..household.fields.size { _ = turn.harvest(index, week.family.workdays) }
+  harvest_fields(edit turn)
   food_steps = feed(edit turn)
   bill_steps = settle_bills(edit turn)
-  for index in 0..household.fields.size { _ = turn.weed(index, week.family.workdays) }
+  weed_fields(edit turn)
 
+  spec worked = turn.home.fields
   turn.grow()
-  Outcome { household: turn.home, done, food_steps, bill_steps, report: turn.report }
+  outcome = Outcome { household: turn.home, done, food_steps, bill_steps, report: turn.report }
+  prove field_books(household, week, outcome) == books_since(household.fields, worked)
+  outcome
+}
+
+fn carry_out_choices(edit turn: Turn) -> List<Count> {
+  claim result.size == turn.week.choices.size
+  claim turn.follows(old turn) and turn.keeps_fields(old turn)
+  claim turn.week.choices.any(choice => choice is :reserve_seed(_)) or turn.keeps_seed(old turn)
+  claim turn.home.fields.size == old turn.home.fields.size
+  claim every at, field in turn.home.fields {
+    field.sown() == (old turn).home.fields[at].sown() + sown_in(at, turn.week.choices, result)
+  }
+
+  week = turn.week
+  var done = List<Count>()
+  for position, choice in week.choices {
+    invariant done.size == position and turn.home.fields.size == old turn.home.fields.size
+    invariant every at, field in turn.home.fields {
+      field.sown() == (old turn).home.fields[at].sown() + sown_in(at, week.choices, done)
+    }
+
+    done.push(carry_out(edit turn, choice))
+  }
+
+  done
 }
 
 fn carry_out(edit turn: Turn, choice: Choice) -> Count {
-  claim turn.follows(old turn)
+  claim turn.follows(old turn) and turn.keeps_fields(old turn)
   claim choice is :reserve_seed(_) or turn.keeps_seed(old turn)
+  claim turn.home.fields.size == old turn.home.fields.size
+  claim every at, field in turn.home.fields {
+    sown = if choice is :sow(index, _) and index == at { result } else { 0 }
+    field.sown() == (old turn).home.fields[at].sown() + sown
+  }
 
   match choice {
     :sell_grain(kg) => turn.sell_grain(kg)
@@ -122,6 +164,35 @@ fn carry_out(edit turn: Turn, choice: Choice) -> Count {
     :rank_food_fallbacks(ranking) => turn.rank_food_fallbacks(ranking)
     :rank_bill_fallbacks(ranking) => turn.rank_bill_fallbacks(ranking)
   }
+}
+
+fn harvest_fields(edit turn: Turn) {
+  claim turn.carries_on(old turn)
+
+  for index in 0..turn.home.fields.size { _ = turn.harvest(index, turn.week.family.workdays) }
+}
+
+fn weed_fields(edit turn: Turn) {
+  claim turn.carries_on(old turn)
+
+  for index in 0..turn.home.fields.size { _ = turn.weed(index, turn.week.family.workdays) }
+}
+
+// Each field's book for the week, worked out from what the caller can see. There are none unless
+// the outcome has a field and a loss for each field that the household began with.
+spec fn field_books(start: Household, week: Week, outcome: Outcome) -> [FieldBook] {
+  fields = outcome.household.fields
+  losses = outcome.report.crop_losses
+  if fields.size != start.fields.size or losses.size != fields.size { return [] }
+
+  range_list(0, fields.size).map(
+    at => closing_book(
+      start.fields[at],
+      sown_in(at, week.choices, outcome.done),
+      losses[at],
+      fields[at],
+    )
+  )
 }
 
 fn find_problem(household: Household, week: Week) -> Problem? {

@@ -8,7 +8,7 @@ import ./units { Money }
 pub data BillStep { fallback: BillFallback, raised: Money }
 
 pub fn settle_bills(edit turn: Turn) -> List<BillStep> {
-  claim turn.follows(old turn) and turn.keeps_seed(old turn)
+  claim turn.carries_on(old turn)
 
   var steps = List<BillStep>()
   for fallback in copy turn.home.bill_fallbacks {
@@ -27,7 +27,7 @@ pub fn settle_bills(edit turn: Turn) -> List<BillStep> {
 
 // Gives up the fewest kilograms, days or goats that raise `target`, or else all that it can.
 pub fn raise(edit turn: Turn, source: BillFallback, target: Money) {
-  claim turn.follows(old turn) and turn.keeps_seed(old turn)
+  claim turn.carries_on(old turn)
 
   market = turn.week.market
   _ = match source {

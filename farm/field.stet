@@ -58,6 +58,11 @@ pub fn Field.standing(self) -> Standing {
   if @stage is :growing(crop) { crop.expected } else { @ripe() }
 }
 
+// The seed that the growing crop came from.
+pub spec fn Field.sown(self) -> Int {
+  if @stage is :growing(crop) { crop.sown } else { 0 }
+}
+
 pub fn Field.sow(edit self, kg: Load) {
   require 0 < kg <= @room_for_seed()
 
@@ -87,6 +92,8 @@ pub fn Field.harvest(edit self, days: Workdays) -> (Kg, Days) {
 
 // Ends the field's week.
 pub fn Field.grow(edit self, season: Season) -> CropLoss {
+  claim @has_grown_from(old self, result)
+
   match @stage {
     :fallow => CropLoss {}
     :growing(crop) => {
@@ -101,6 +108,13 @@ pub fn Field.grow(edit self, season: Season) -> CropLoss {
       CropLoss { to_weather }
     }
   }
+}
+
+// The crop has lost exactly `loss`, and lost nothing to weeds that weren't there.
+pub spec fn Field.has_grown_from(self, earlier: Field, loss: CropLoss) -> Bool {
+  @plot == earlier.plot
+    and @standing() == earlier.standing() - loss.to_weeds - loss.to_weather
+    and (loss.to_weeds == 0 or earlier.weeds() > 0)
 }
 
 fn Field.next_stage(self, crop: Crop, season: Season) -> Stage {

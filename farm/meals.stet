@@ -10,7 +10,7 @@ pub data FoodStep { fallback: FoodFallback, covered: Kg }
 
 pub fn feed(edit turn: Turn) -> List<FoodStep> {
   proved require turn.home.store.has_its_seed()
-  claim turn.follows(old turn) and turn.keeps_seed(old turn)
+  claim turn.carries_on(old turn)
 
   turn.eat_spare_grain()
 
@@ -39,7 +39,7 @@ fn fall_back(edit turn: Turn, fallback: FoodFallback, savings: Money) {
   proved require fallback is not :eat_seed
     or (turn.home.food_fallbacks.find(:eat_seed) is some(rank) and turn.has_tried(rank))
   proved require turn.has_tried(0)
-  claim turn.follows(old turn) and turn.keeps_seed(old turn)
+  claim turn.carries_on(old turn)
   claim turn.home.food_fallbacks == old turn.home.food_fallbacks
   claim turn.has_tried(0)
 

@@ -1,6 +1,8 @@
 // A week in progress. Only this module can change the household, and each of its actions writes in
 // the books what it did. An action does as much as it can of what's wanted, and returns how much.
 
+import ./field { Field }
+import ./field_books { book_since, fields_balance, is_worked_from, one_book_changes }
 import ./household { BillFallback, FoodFallback, Household }
 import ./report { DayBook, Report }
 import ./units { Count, Days, Kg, Money, whole }
@@ -10,6 +12,7 @@ pub type Turn {
   pub readonly week: read Week,
   pub readonly home: Household,
   pub readonly report: Report,
+  pub readonly opening_fields: ProofOnly<List<Field>>,
 }
   claim every pub method { @follows(old self) }
   // **Seed.**
@@ -19,13 +22,16 @@ pub type Turn {
   claim every pub method except [grow] {
     @weeds() + @report.days.weeding == old (@weeds() + @report.days.weeding)
   }
+  // **Fields.**
+  claim every pub method except [grow] { @keeps_fields(old self) }
+  claim every pub method except [sow, grow] { @sows_nothing(old self) }
 
 // Opens the week's books. Its bill falls due, and last week's hunger takes its workdays.
 pub fn Turn.new(take home: Household, week: Week) -> Turn {
   home.unpaid_bills += week.bill
   too_weak = week.family.workdays * home.weakness / whole
   days = DayBook { too_weak, idle: week.family.workdays - too_weak }
-  Turn { week, home, report: Report { days } }
+  Turn { week, opening_fields: proof_only(home.fields), home, report: Report { days } }
 }
 
 // Grain
@@ -79,6 +85,10 @@ pub fn Turn.work_for_wages(edit self, wanted: Days) -> Days {
 }
 
 pub fn Turn.sow(edit self, index: Size, wanted: Kg) -> Kg {
+  claim every at, field in @home.fields {
+    field.sown() == (old @home.fields)[at].sown() + if at == index { result } else { 0 }
+  }
+
   if not @week.season.can_sow { return 0 }
 
   edit field = @home.fields[index]
@@ -90,6 +100,13 @@ pub fn Turn.sow(edit self, index: Size, wanted: Kg) -> Kg {
   @report.grain.sown += kg
   @report.days.idle -= days
   @report.days.sowing += days
+  prove if (old self).has_balanced_fields() {
+    earlier = book_since(@opening_fields[index], (old @home.fields)[index])
+    book_since(@opening_fields[index], @home.fields[index]).sowing_days
+      == earlier.sowing_days + days
+  }
+
+  proof one_book_changes(@opening_fields, old @home.fields, @home.fields, index)
   kg
 }
 
@@ -97,6 +114,7 @@ pub fn Turn.weed(edit self, index: Size, wanted: Days) -> Days {
   days = @home.fields[index].weed(@free_days(wanted))
   @report.days.idle -= days
   @report.days.weeding += days
+  proof one_book_changes(@opening_fields, old @home.fields, @home.fields, index)
   days
 }
 
@@ -106,6 +124,15 @@ pub fn Turn.harvest(edit self, index: Size, wanted: Days) -> Days {
   @report.grain.harvested += kg
   @report.days.idle -= days
   @report.days.harvesting += days
+  prove if (old self).has_balanced_fields() {
+    earlier = book_since(@opening_fields[index], (old @home.fields)[index])
+    book = book_since(@opening_fields[index], @home.fields[index])
+    is_worked_from(@opening_fields[index], @home.fields[index])
+      and book.reaped == earlier.reaped + kg
+      and book.harvesting_days == earlier.harvesting_days + days
+  }
+
+  proof one_book_changes(@opening_fields, old @home.fields, @home.fields, index)
   days
 }
 
@@ -216,6 +243,13 @@ pub fn Turn.rank_food_fallbacks(edit self, ranking: [FoodFallback]) -> Count {
 // The end of the week
 
 pub fn Turn.grow(edit self) {
+  claim @home.fields.size == old @home.fields.size
+  claim if (old @report.crop_losses).is_empty() {
+    @report.crop_losses.size == @home.fields.size and every at, field in @home.fields {
+      field.has_grown_from((old @home.fields)[at], @report.crop_losses[at])
+    }
+  }
+
   for edit field in @home.fields { @report.crop_losses.push(field.grow(@week.season)) }
 
   (born, died) = @home.herd.graze(@week.season.grazing)
@@ -228,6 +262,7 @@ pub fn Turn.grow(edit self) {
 // Every change since `earlier` is in the books.
 pub spec fn Turn.follows(self, earlier: Turn) -> Bool {
   identical(@week, earlier.week)
+    and identical(@opening_fields, earlier.opening_fields)
     and @opening_grain() == earlier.opening_grain()
     and @opening_cash() == earlier.opening_cash()
     and @opening_debt() == earlier.opening_debt()
@@ -238,6 +273,11 @@ pub spec fn Turn.follows(self, earlier: Turn) -> Bool {
     and (@home.store.has_its_seed() or not earlier.home.store.has_its_seed())
 }
 
+// All that holds of the family's own actions, which come after the player's choices.
+pub spec fn Turn.carries_on(self, earlier: Turn) -> Bool {
+  @follows(earlier) and @keeps_seed(earlier) and @keeps_fields(earlier) and @sows_nothing(earlier)
+}
+
 // Since `earlier`, seed has left the reserve only to be sown, or to be eaten and reported.
 pub spec fn Turn.keeps_seed(self, earlier: Turn) -> Bool {
   @seed_accounted_for() >= earlier.seed_accounted_for()
@@ -246,6 +286,21 @@ pub spec fn Turn.keeps_seed(self, earlier: Turn) -> Bool {
 
 pub spec fn Turn.seed_accounted_for(self) -> Int {
   @home.store.seed + @report.grain.sown + @report.seed_eaten
+}
+
+// Since `earlier`, all work on the fields is in the books, and no crop has grown or been lost.
+pub spec fn Turn.keeps_fields(self, earlier: Turn) -> Bool {
+  (@has_balanced_fields() or not earlier.has_balanced_fields())
+    and @report.crop_losses == earlier.report.crop_losses
+}
+
+pub spec fn Turn.sows_nothing(self, earlier: Turn) -> Bool {
+  @home.fields.size == earlier.home.fields.size
+    and every at, field in @home.fields { field.sown() == earlier.home.fields[at].sown() }
+}
+
+pub spec fn Turn.has_balanced_fields(self) -> Bool {
+  fields_balance(@opening_fields, @home.fields, @report)
 }
 
 // The fallback can't cover one more kilogram of this week's meals.

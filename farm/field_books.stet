@@ -1,0 +1,83 @@
+// The books of the grain that's in the fields. Only claims use these terms.
+
+import ./field { CropLoss, Field }
+import ./report { Report }
+import ./units { Count }
+import ./week { Choice }
+
+// The kilograms that a week has put into one field, and taken from it.
+pub spec data FieldBook { sown: Int, reaped: Int, sowing_days: Int, harvesting_days: Int }
+
+// Sowing or harvesting for part of a day takes the whole day.
+pub spec fn book_for(field: Field, sown: Int, reaped: Int) -> FieldBook {
+  FieldBook {
+    sown,
+    reaped,
+    sowing_days: sown.ceil_div(field.plot.sown_per_day),
+    harvesting_days: reaped.ceil_div(field.plot.harvested_per_day),
+  }
+}
+
+pub spec fn add_up_to(books: [FieldBook], report: Report) -> Bool {
+  report.grain.sown == books.sum(book => book.sown)
+    and report.grain.harvested == books.sum(book => book.reaped)
+    and report.days.sowing == books.sum(book => book.sowing_days)
+    and report.days.harvesting == books.sum(book => book.harvesting_days)
+}
+
+// The seed that the choices put into one field. `done` has an entry for each choice made so far.
+pub spec fn sown_in(index: Int, choices: [Choice], done: [Count]) -> Int {
+  kg = done.last() else return 0
+  earlier = sown_in(index, choices, done[..done.size - 1])
+  if choices.get(done.size - 1) is some(:sow(field, _)) and field == index {
+    earlier + kg
+  } else {
+    earlier
+  }
+}
+
+// A field's book for a whole week. Whatever has left the field, and wasn't lost, counts as reaped.
+pub spec fn closing_book(start: Field, sown: Int, loss: CropLoss, end: Field) -> FieldBook {
+  grown = start.standing() + sown * start.plot.yield_per_kg
+  book_for(start, sown, grown - loss.to_weeds - loss.to_weather - end.standing())
+}
+
+// What has been done to a field since the start of the week, before its crop grows.
+pub spec fn book_since(start: Field, now: Field) -> FieldBook {
+  book_for(start, now.sown() - start.sown(), start.ripe() - now.ripe())
+}
+
+pub spec fn books_since(start: [Field], now: [Field]) -> [FieldBook] {
+  claim result.size == min(start.size, now.size)
+  claim every at, book in result { book == book_since(start[at], now[at]) }
+
+  range_list(0, min(start.size, now.size)).map(at => book_since(start[at], now[at]))
+}
+
+// The field has only been sown, weeded and harvested since `start`.
+pub spec fn is_worked_from(start: Field, now: Field) -> Bool {
+  book = book_since(start, now)
+  now.plot == start.plot
+    and (start.stage is not :growing(_) or (now.stage is :growing(_) and book.sown == 0))
+    and now.standing() == start.standing() + book.sown * start.plot.yield_per_kg - book.reaped
+    and book.reaped >= 0
+    // Only the last day on a crop can be a short one.
+    and (now.ripe() == 0 or book.reaped == book.harvesting_days * start.plot.harvested_per_day)
+}
+
+pub spec fn fields_balance(start: [Field], now: [Field], report: Report) -> Bool {
+  now.size == start.size
+    and (every at in 0..start.size { is_worked_from(start[at], now[at]) })
+    and add_up_to(books_since(start, now), report)
+}
+
+// Work on one field leaves the books of the others alone.
+pub proof fn one_book_changes(start: [Field], before: [Field], after: [Field], index: Int) {
+  claim if 0 <= index < start.size
+      and before.size == start.size
+      and after.size == start.size
+      and after == before.with_item_at(index, after[index]) {
+    books_since(start, after)
+      == books_since(start, before).with_item_at(index, book_since(start[index], after[index]))
+  }
+}
