@@ -1,7 +1,7 @@
 // Advances a farming household week by week. Importing hindsight adds its exports to the crate.
 
 import ./farm/bills { BillStep, settle_bills }
-import ./farm/field_books { FieldBook, add_up_to, books_since, closing_book, sown_in }
+import ./farm/field_books { FieldBook, add_up_to, all_reaped, books_since, closing_book, sown_in }
 import ./farm/herd { max_goats }
 import ./farm/hindsight
 import ./farm/household { Household }
@@ -68,6 +68,12 @@ export fn advance(household: Household, week: Week) -> Outcome fails Problem {
       and result.report.cash.wages == result.report.days.wages * week.market.daily_wage
   }
 
+  // No day is left idle while weeds take a crop, or a ripe one waits in the field.
+  claim if succeeds and result.report.days.idle > 0 {
+    result.report.crop_losses.all(loss => loss.to_weeds == 0)
+      and result.report.grain.harvested == household.fields.sum(field => field.ripe())
+  }
+
   // **Seed.** What outlasts the spoilage stays, unless it's sown, reported as eaten or released.
   // Turn.eat_seed says when it may be eaten.
   claim if succeeds { result.household.store.has_its_seed() }
@@ -109,6 +115,11 @@ export fn advance(household: Household, week: Week) -> Outcome fails Problem {
   bill_steps = settle_bills(edit turn)
   weed_fields(edit turn)
 
+  prove turn.report.days.idle == 0
+      or turn.report.grain.harvested == household.fields.sum(field => field.ripe()) by {
+    all_reaped(household.fields, turn.home.fields)
+  }
+
   spec worked = turn.home.fields
   turn.grow()
   outcome = Outcome { household: turn.home, done, food_steps, bill_steps, report: turn.report }
@@ -148,6 +159,18 @@ fn carry_out(edit turn: Turn, choice: Choice) -> Count {
     field.sown() == (old turn).home.fields[at].sown() + sown
   }
 
+  // Weeding and harvesting go to the field that's named, and to no other.
+  claim every at, field in turn.home.fields {
+    before = (old turn).home.fields[at]
+    weeded = if choice is :weed(index, _) and index == at { result } else { 0 }
+    field.weeds() == before.weeds() - weeded
+      and if choice is :harvest(index, _) and index == at {
+        field.ripe() == max(before.ripe() - result * before.plot.harvested_per_day, 0)
+      } else {
+        field.ripe() == before.ripe()
+      }
+  }
+
   match choice {
     :sell_grain(kg) => turn.sell_grain(kg)
     :buy_grain(kg) => turn.buy_grain(kg)
@@ -167,15 +190,30 @@ fn carry_out(edit turn: Turn, choice: Choice) -> Count {
 }
 
 fn harvest_fields(edit turn: Turn) {
+  proved require turn.report.days.total() == turn.week.family.workdays
   claim turn.carries_on(old turn)
+  claim turn.report.days.idle == 0 or turn.home.fields.all(field => field.ripe() == 0)
 
-  for index in 0..turn.home.fields.size { _ = turn.harvest(index, turn.week.family.workdays) }
+  for index in 0..turn.home.fields.size {
+    invariant turn.report.days.idle == 0
+      or every at in 0..index { turn.home.fields[at].ripe() == 0 }
+
+    _ = turn.harvest(index, turn.week.family.workdays)
+  }
 }
 
 fn weed_fields(edit turn: Turn) {
+  proved require turn.report.days.total() == turn.week.family.workdays
   claim turn.carries_on(old turn)
+  claim turn.report.days.idle == 0 or turn.home.fields.all(field => field.weeds() == 0)
+  claim every at, field in turn.home.fields { field.ripe() == (old turn).home.fields[at].ripe() }
 
-  for index in 0..turn.home.fields.size { _ = turn.weed(index, turn.week.family.workdays) }
+  for index in 0..turn.home.fields.size {
+    invariant turn.report.days.idle == 0
+      or every at in 0..index { turn.home.fields[at].weeds() == 0 }
+
+    _ = turn.weed(index, turn.week.family.workdays)
+  }
 }
 
 // Each field's book for the week, worked out from what the caller can see. There are none unless

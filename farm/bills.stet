@@ -8,7 +8,7 @@ import ./units { Money }
 pub data BillStep { fallback: BillFallback, raised: Money }
 
 pub fn settle_bills(edit turn: Turn) -> List<BillStep> {
-  claim turn.carries_on(old turn)
+  claim turn.carries_on(old turn) and turn.home.fields == old turn.home.fields
 
   var steps = List<BillStep>()
   for fallback in copy turn.home.bill_fallbacks {

@@ -81,3 +81,10 @@ pub proof fn one_book_changes(start: [Field], before: [Field], after: [Field], i
       == books_since(start, before).with_item_at(index, book_since(start[index], after[index]))
   }
 }
+
+// Once no field has a ripe crop, all that was ripe has been reaped.
+pub proof fn all_reaped(start: [Field], now: [Field]) {
+  claim if now.size == start.size and now.all(field => field.ripe() == 0) {
+    books_since(start, now).sum(book => book.reaped) == start.sum(field => field.ripe())
+  }
+}

@@ -25,6 +25,7 @@ pub type Turn {
   // **Fields.**
   claim every pub method except [grow] { @keeps_fields(old self) }
   claim every pub method except [sow, grow] { @sows_nothing(old self) }
+  claim every pub method except [sow, weed, harvest, grow] { @home.fields == old @home.fields }
 
 // Opens the week's books. Its bill falls due, and last week's hunger takes its workdays.
 pub fn Turn.new(take home: Household, week: Week) -> Turn {
@@ -269,6 +270,7 @@ pub spec fn Turn.follows(self, earlier: Turn) -> Bool {
     and @billed() == earlier.billed()
     and @opening_goats() == earlier.opening_goats()
     and @report.days.total() == earlier.report.days.total()
+    and @report.days.idle <= earlier.report.days.idle
     and @unearned_wages() == earlier.unearned_wages()
     and (@home.store.has_its_seed() or not earlier.home.store.has_its_seed())
 }
