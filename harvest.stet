@@ -6,6 +6,7 @@ import ./farm/herd { max_goats }
 import ./farm/hindsight
 import ./farm/household { Household }
 import ./farm/meals { FoodStep, feed }
+import ./farm/orders { seed_reserved }
 import ./farm/report { Report }
 import ./farm/turn { Turn }
 import ./farm/units { Count }
@@ -82,6 +83,15 @@ export fn advance(household: Household, week: Week) -> Outcome fails Problem {
     result.household.store.seed + result.report.grain.sown + result.report.seed_eaten >= sound_seed
   }
 
+  // In any week, even one that sets a new reserve, each kilogram of it is sown, eaten or kept.
+  // carry_out says how large a new reserve is.
+  claim if succeeds {
+    sound_seed = min(household.store.seed, household.store.held() - result.report.grain.lost)
+    result.done.size == week.choices.size
+      and result.household.store.seed + result.report.seed_eaten
+        == seed_reserved(sound_seed, week.choices, result.done)
+  }
+
   // **Hunger.** Every missed meal is reported. Turn.record_hunger says when one may be unmet.
   claim if succeeds {
     hunger = result.report.hunger
@@ -136,6 +146,10 @@ fn carry_out_choices(edit turn: Turn) -> List<Count> {
     field.sown() == (old turn).home.fields[at].sown() + sown_in(at, turn.week.choices, result)
   }
 
+  claim turn.report.seed_eaten == old turn.report.seed_eaten
+  claim turn.report.grain.lost == old turn.report.grain.lost
+  claim turn.home.store.seed == seed_reserved(old turn.home.store.seed, turn.week.choices, result)
+
   week = turn.week
   var done = List<Count>()
   for position, choice in week.choices {
@@ -143,6 +157,8 @@ fn carry_out_choices(edit turn: Turn) -> List<Count> {
     invariant every at, field in turn.home.fields {
       field.sown() == (old turn).home.fields[at].sown() + sown_in(at, week.choices, done)
     }
+
+    invariant turn.home.store.seed == seed_reserved(old turn.home.store.seed, week.choices, done)
 
     done.push(carry_out(edit turn, choice))
   }
@@ -157,6 +173,16 @@ fn carry_out(edit turn: Turn, choice: Choice) -> Count {
   claim every at, field in turn.home.fields {
     sown = if choice is :sow(index, _) and index == at { result } else { 0 }
     field.sown() == (old turn).home.fields[at].sown() + sown
+  }
+
+  // A new reserve is what the player asked for, or else all that's in the store.
+  claim if choice is :reserve_seed(kg) { result == min(kg, old turn.home.store.held()) }
+  claim turn.report.seed_eaten == old turn.report.seed_eaten
+  claim turn.report.grain.lost == old turn.report.grain.lost
+  claim turn.home.store.seed == match choice {
+    :reserve_seed(_) => result
+    :sow(_, _) => max(old turn.home.store.seed - result, 0)
+    else => old turn.home.store.seed
   }
 
   // Weeding and harvesting go to the field that's named, and to no other.
@@ -204,7 +230,7 @@ fn harvest_fields(edit turn: Turn) {
 
 fn weed_fields(edit turn: Turn) {
   proved require turn.report.days.total() == turn.week.family.workdays
-  claim turn.carries_on(old turn)
+  claim turn.carries_on(old turn) and turn.keeps_meals(old turn)
   claim turn.report.days.idle == 0 or turn.home.fields.all(field => field.weeds() == 0)
   claim every at, field in turn.home.fields { field.ripe() == (old turn).home.fields[at].ripe() }
 

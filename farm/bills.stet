@@ -9,6 +9,7 @@ pub data BillStep { fallback: BillFallback, raised: Money }
 
 pub fn settle_bills(edit turn: Turn) -> List<BillStep> {
   claim turn.carries_on(old turn) and turn.home.fields == old turn.home.fields
+  claim turn.keeps_meals(old turn)
 
   var steps = List<BillStep>()
   for fallback in copy turn.home.bill_fallbacks {

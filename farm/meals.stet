@@ -11,6 +11,7 @@ pub data FoodStep { fallback: FoodFallback, covered: Kg }
 pub fn feed(edit turn: Turn) -> List<FoodStep> {
   proved require turn.home.store.has_its_seed()
   claim turn.carries_on(old turn) and turn.home.fields == old turn.home.fields
+  claim turn.has_reported_meals()
 
   turn.eat_spare_grain()
 

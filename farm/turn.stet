@@ -277,7 +277,11 @@ pub spec fn Turn.follows(self, earlier: Turn) -> Bool {
 
 // All that holds of the family's own actions, which come after the player's choices.
 pub spec fn Turn.carries_on(self, earlier: Turn) -> Bool {
-  @follows(earlier) and @keeps_seed(earlier) and @keeps_fields(earlier) and @sows_nothing(earlier)
+  @follows(earlier)
+    and @keeps_seed(earlier)
+    and @keeps_fields(earlier)
+    and @sows_nothing(earlier)
+    and @home.store.seed + @report.seed_eaten == earlier.home.store.seed + earlier.report.seed_eaten
 }
 
 // Since `earlier`, seed has left the reserve only to be sown, or to be eaten and reported.
@@ -329,6 +333,16 @@ pub spec fn Turn.has_tried(self, count: Int) -> Bool {
 
 pub spec fn Turn.is_short(self) -> Bool {
   @report.grain.eaten + @report.hunger.cut < @week.family.food
+}
+
+pub spec fn Turn.has_reported_meals(self) -> Bool {
+  @report.grain.eaten + @report.hunger.cut + @report.hunger.unmet == @week.family.food
+}
+
+pub spec fn Turn.keeps_meals(self, earlier: Turn) -> Bool {
+  @report.grain.eaten == earlier.report.grain.eaten
+    and @report.hunger == earlier.report.hunger
+    and @report.seed_eaten == earlier.report.seed_eaten
 }
 
 pub spec fn Turn.opening_grain(self) -> Int { @home.store.held() - @report.grain.net() }

@@ -40,6 +40,16 @@ test "seed that's ranked first spares everything else" {
   expect steps(poor_home(FoodFallback.all), week) == [(:eat_seed, 18)]
 }
 
+test "a reserve that's set in a lean week is eaten last, and only as far as it's needed" {
+  home = Household { ..home_with(30), food_fallbacks: [:ask_kin, :eat_seed] }
+  week = Week { ..lean_week(), choices: [:reserve_seed(25), :sell_grain(99)] }
+  expect steps(home, week) == [(:ask_kin, 2), (:eat_seed, 18)]
+  expect advance(home, week).household.store.seed == 7
+
+  kept = advance(Household { ..home, food_fallbacks: [:ask_kin] }, week)
+  expect kept.household.store.seed == 25 and kept.report.hunger.unmet == 18
+}
+
 test "a fallback that's ranked twice gives no more" {
   home = poor_home([:ask_kin, :eat_less, :ask_kin, :eat_less])
   expect steps(home, lean_week()) == [(:ask_kin, 2), (:eat_less, 3)]

@@ -1,0 +1,16 @@
+// What the player's choices have settled, worked out from the choices alone, and from how much of
+// each was done. `done` has an entry for each choice made so far. Only claims use these terms.
+
+import ./units { Count }
+import ./week { Choice }
+
+// The seed that's in reserve, if `opening` was before the first choice. Only sowing draws on it.
+pub spec fn seed_reserved(opening: Int, choices: [Choice], done: [Count]) -> Int {
+  kg = done.last() else return opening
+  earlier = seed_reserved(opening, choices, done[..done.size - 1])
+  match choices.get(done.size - 1) {
+    some(:reserve_seed(_)) => kg
+    some(:sow(_, _)) => max(earlier - kg, 0)
+    else => earlier
+  }
+}
