@@ -9,7 +9,7 @@ import ./farm/meals { FoodStep, feed }
 import ./farm/orders { seed_reserved }
 import ./farm/report { Report }
 import ./farm/turn { Turn }
-import ./farm/units { Count }
+import ./farm/units { Count, whole }
 import ./farm/week { Choice, Week }
 
 pub data Outcome {
@@ -69,6 +69,11 @@ export fn advance(household: Household, week: Week) -> Outcome fails Problem {
       and result.report.cash.wages == result.report.days.wages * week.market.daily_wage
   }
 
+  // Only last week's hunger keeps the family from working.
+  claim if succeeds {
+    result.report.days.too_weak == week.family.workdays * household.weakness / whole
+  }
+
   // No day is left idle while weeds take a crop, or a ripe one waits in the field.
   claim if succeeds and result.report.days.idle > 0 {
     result.report.crop_losses.all(loss => loss.to_weeds == 0)
@@ -109,6 +114,12 @@ export fn advance(household: Household, week: Week) -> Outcome fails Problem {
 
   claim if succeeds {
     result.household.herd.goats.size == household.herd.goats.size + result.report.goats.net()
+  }
+
+  // **Limits and prices.**
+  claim if succeeds {
+    result.report.keeps_to(week)
+      and result.household.debt <= max(household.debt, week.market.credit_limit)
   }
 
   if find_problem(household, week) is some(problem) { fail problem }

@@ -2,6 +2,7 @@
 
 import ./field { CropLoss }
 import ./units { Count, Days, Kg, Money }
+import ./week { Week }
 
 pub data Report {
   grain: GrainBook = GrainBook {},
@@ -15,6 +16,18 @@ pub data Report {
   interest: Money = 0,
   // What each field's crop lost before it could reach the store.
   crop_losses: List<CropLoss> = [],
+}
+
+// The books show no more than the week had to offer, and at its prices.
+pub spec fn Report.keeps_to(self, week: Week) -> Bool {
+  market = week.market
+  @grain.bought <= market.grain_on_sale
+    and @cash.grain_purchases == @grain.bought * market.grain.buy
+    and @cash.grain_sales == @grain.sold * market.grain.sell
+    and @days.wages <= market.work_on_offer
+    and @goats.bought <= market.goats_on_sale
+    and @grain.received <= week.kin_grain
+    and @hunger.cut <= week.family.can_cut
 }
 
 // The grain that entered and left the store.

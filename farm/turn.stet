@@ -14,6 +14,8 @@ pub type Turn {
   pub readonly report: Report,
   pub readonly opening_fields: ProofOnly<List<Field>>,
 }
+  // A fallback is judged to be exhausted by the books, so they mustn't overstate what it gave.
+  claim @report.keeps_to(@week)
   claim every pub method { @follows(old self) }
   // **Seed.**
   claim every pub method except [age_store, reserve_seed] { @keeps_seed(old self) }
@@ -271,6 +273,8 @@ pub spec fn Turn.follows(self, earlier: Turn) -> Bool {
     and @opening_goats() == earlier.opening_goats()
     and @report.days.total() == earlier.report.days.total()
     and @report.days.idle <= earlier.report.days.idle
+    and @report.days.too_weak == earlier.report.days.too_weak
+    and @home.debt <= max(earlier.home.debt, @week.market.credit_limit)
     and @unearned_wages() == earlier.unearned_wages()
     and (@home.store.has_its_seed() or not earlier.home.store.has_its_seed())
 }
