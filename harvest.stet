@@ -6,7 +6,7 @@ import ./farm/herd { max_goats }
 import ./farm/hindsight
 import ./farm/household { Household }
 import ./farm/meals { FoodStep, feed }
-import ./farm/orders { seed_reserved }
+import ./farm/orders { bill_ranking, food_ranking, seed_reserved }
 import ./farm/report { Report }
 import ./farm/turn { Turn }
 import ./farm/units { Count, whole }
@@ -97,6 +97,16 @@ export fn advance(household: Household, week: Week) -> Outcome fails Problem {
         == seed_reserved(sound_seed, week.choices, result.done)
   }
 
+  // **Rankings.** The ones that are kept, and that the meals follow, are the player's latest.
+  claim if succeeds {
+    result.household.food_fallbacks == food_ranking(household.food_fallbacks, week.choices)
+      and result.household.bill_fallbacks == bill_ranking(household.bill_fallbacks, week.choices)
+  }
+
+  claim before Turn.eat_seed(turn) {
+    turn.home.food_fallbacks == food_ranking(household.food_fallbacks, week.choices)
+  }
+
   // **Hunger.** Every missed meal is reported. Turn.record_hunger says when one may be unmet.
   claim if succeeds {
     hunger = result.report.hunger
@@ -160,6 +170,8 @@ fn carry_out_choices(edit turn: Turn) -> List<Count> {
   claim turn.report.seed_eaten == old turn.report.seed_eaten
   claim turn.report.grain.lost == old turn.report.grain.lost
   claim turn.home.store.seed == seed_reserved(old turn.home.store.seed, turn.week.choices, result)
+  claim turn.home.food_fallbacks == food_ranking(old turn.home.food_fallbacks, turn.week.choices)
+  claim turn.home.bill_fallbacks == bill_ranking(old turn.home.bill_fallbacks, turn.week.choices)
 
   week = turn.week
   var done = List<Count>()
@@ -170,6 +182,10 @@ fn carry_out_choices(edit turn: Turn) -> List<Count> {
     }
 
     invariant turn.home.store.seed == seed_reserved(old turn.home.store.seed, week.choices, done)
+    invariant turn.home.food_fallbacks
+      == food_ranking(old turn.home.food_fallbacks, week.choices[..position])
+    invariant turn.home.bill_fallbacks
+      == bill_ranking(old turn.home.bill_fallbacks, week.choices[..position])
 
     done.push(carry_out(edit turn, choice))
   }
@@ -195,6 +211,9 @@ fn carry_out(edit turn: Turn, choice: Choice) -> Count {
     :sow(_, _) => max(old turn.home.store.seed - result, 0)
     else => old turn.home.store.seed
   }
+
+  claim turn.home.food_fallbacks == food_ranking(old turn.home.food_fallbacks, [choice])
+  claim turn.home.bill_fallbacks == bill_ranking(old turn.home.bill_fallbacks, [choice])
 
   // Weeding and harvesting go to the field that's named, and to no other.
   claim every at, field in turn.home.fields {

@@ -41,7 +41,6 @@ fn fall_back(edit turn: Turn, fallback: FoodFallback, savings: Money) {
     or (turn.home.food_fallbacks.find(:eat_seed) is some(rank) and turn.has_tried(rank))
   proved require turn.has_tried(0)
   claim turn.carries_on(old turn)
-  claim turn.home.food_fallbacks == old turn.home.food_fallbacks
   claim turn.has_tried(0)
 
   // If that wasn't enough, this fallback is exhausted, and it hasn't revived any other.

@@ -1,6 +1,7 @@
 // What the player's choices have settled, worked out from the choices alone, and from how much of
 // each was done. `done` has an entry for each choice made so far. Only claims use these terms.
 
+import ./household { BillFallback, FoodFallback }
 import ./units { Count }
 import ./week { Choice }
 
@@ -13,4 +14,17 @@ pub spec fn seed_reserved(opening: Int, choices: [Choice], done: [Count]) -> Int
     some(:sow(_, _)) => max(earlier - kg, 0)
     else => earlier
   }
+}
+
+// The last ranking that the player gave, or else the one that the week began with.
+pub spec fn food_ranking(opening: [FoodFallback], choices: [Choice]) -> [FoodFallback] {
+  last = choices.last() else return opening
+  if last is :rank_food_fallbacks(ranking) { return ranking }
+  food_ranking(opening, choices[..choices.size - 1])
+}
+
+pub spec fn bill_ranking(opening: [BillFallback], choices: [Choice]) -> [BillFallback] {
+  last = choices.last() else return opening
+  if last is :rank_bill_fallbacks(ranking) { return ranking }
+  bill_ranking(opening, choices[..choices.size - 1])
 }

@@ -20,6 +20,12 @@ pub type Turn {
   // **Seed.**
   claim every pub method except [age_store, reserve_seed] { @keeps_seed(old self) }
   claim every pub method except [eat_seed] { @report.seed_eaten == old @report.seed_eaten }
+  claim every pub method except [rank_food_fallbacks] {
+    @home.food_fallbacks == old @home.food_fallbacks
+  }
+  claim every pub method except [rank_bill_fallbacks] {
+    @home.bill_fallbacks == old @home.bill_fallbacks
+  }
   // **Workdays.** Weeds are cleared only by days that are booked as weeding, one for one.
   claim every pub method except [grow] {
     @weeds() + @report.days.weeding == old (@weeds() + @report.days.weeding)
@@ -286,6 +292,8 @@ pub spec fn Turn.carries_on(self, earlier: Turn) -> Bool {
     and @keeps_fields(earlier)
     and @sows_nothing(earlier)
     and @home.store.seed + @report.seed_eaten == earlier.home.store.seed + earlier.report.seed_eaten
+    and @home.food_fallbacks == earlier.home.food_fallbacks
+    and @home.bill_fallbacks == earlier.home.bill_fallbacks
 }
 
 // Since `earlier`, seed has left the reserve only to be sown, or to be eaten and reported.

@@ -40,6 +40,22 @@ test "seed that's ranked first spares everything else" {
   expect steps(poor_home(FoodFallback.all), week) == [(:eat_seed, 18)]
 }
 
+test "the week's last ranking is the one in force, and it's kept" {
+  week = Week {
+    ..lean_week(),
+    choices: [:rank_food_fallbacks([:eat_seed]), :rank_food_fallbacks([:ask_kin, :eat_less])],
+  }
+
+  home = poor_home(FoodFallback.all)
+  expect steps(home, week) == [(:ask_kin, 2), (:eat_less, 3)]
+  expect advance(home, week).household.food_fallbacks == [:ask_kin, :eat_less]
+}
+
+test "an empty ranking replaces the old one" {
+  week = Week { ..lean_week(), choices: [:rank_food_fallbacks([])] }
+  expect advance(poor_home(FoodFallback.all), week).report.hunger == Hunger { unmet: 18 }
+}
+
 test "a reserve that's set in a lean week is eaten last, and only as far as it's needed" {
   home = Household { ..home_with(30), food_fallbacks: [:ask_kin, :eat_seed] }
   week = Week { ..lean_week(), choices: [:reserve_seed(25), :sell_grain(99)] }
