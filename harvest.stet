@@ -6,7 +6,8 @@ import ./farm/herd { max_goats }
 import ./farm/hindsight
 import ./farm/household { Household }
 import ./farm/meals { FoodStep, feed }
-import ./farm/orders { bill_ranking, food_ranking, seed_reserved }
+import ./farm/means { means_left }
+import ./farm/orders { bill_ranking, days_chosen_to_weed, food_ranking, seed_reserved }
 import ./farm/report { Report }
 import ./farm/turn { Turn }
 import ./farm/units { Count, whole }
@@ -113,6 +114,17 @@ export fn advance(household: Household, week: Week) -> Outcome fails Problem {
     result.report.grain.eaten + hunger.cut + hunger.unmet == week.family.food
   }
 
+  // A family that ate seed, or went hungry, doesn't end the week with what the player would have
+  // given up first.
+  claim if succeeds {
+    ranking = food_ranking(household.food_fallbacks, week.choices)
+    weeding = days_chosen_to_weed(week.choices, result.done)
+    means = means_left(result.household, result.report, week, weeding)
+    (result.report.seed_eaten == 0
+        or (ranking.find(:eat_seed) is some(rank) and means.are_gone(ranking, rank, week)))
+      and (result.report.hunger.unmet == 0 or means.are_gone(ranking, ranking.size, week))
+  }
+
   // **Money.**
   claim if succeeds {
     result.household.cash == household.cash + result.report.cash.net()
@@ -172,6 +184,8 @@ fn carry_out_choices(edit turn: Turn) -> List<Count> {
   claim turn.home.store.seed == seed_reserved(old turn.home.store.seed, turn.week.choices, result)
   claim turn.home.food_fallbacks == food_ranking(old turn.home.food_fallbacks, turn.week.choices)
   claim turn.home.bill_fallbacks == bill_ranking(old turn.home.bill_fallbacks, turn.week.choices)
+  claim turn.report.days.weeding
+    == old turn.report.days.weeding + days_chosen_to_weed(turn.week.choices, result)
 
   week = turn.week
   var done = List<Count>()
@@ -186,6 +200,8 @@ fn carry_out_choices(edit turn: Turn) -> List<Count> {
       == food_ranking(old turn.home.food_fallbacks, week.choices[..position])
     invariant turn.home.bill_fallbacks
       == bill_ranking(old turn.home.bill_fallbacks, week.choices[..position])
+    invariant turn.report.days.weeding
+      == old turn.report.days.weeding + days_chosen_to_weed(week.choices, done)
 
     done.push(carry_out(edit turn, choice))
   }
@@ -214,6 +230,8 @@ fn carry_out(edit turn: Turn, choice: Choice) -> Count {
 
   claim turn.home.food_fallbacks == food_ranking(old turn.home.food_fallbacks, [choice])
   claim turn.home.bill_fallbacks == bill_ranking(old turn.home.bill_fallbacks, [choice])
+  claim turn.report.days.weeding
+    == old turn.report.days.weeding + if choice is :weed(_, _) { result } else { 0 }
 
   // Weeding and harvesting go to the field that's named, and to no other.
   claim every at, field in turn.home.fields {
@@ -260,7 +278,7 @@ fn harvest_fields(edit turn: Turn) {
 
 fn weed_fields(edit turn: Turn) {
   proved require turn.report.days.total() == turn.week.family.workdays
-  claim turn.carries_on(old turn) and turn.keeps_meals(old turn)
+  claim turn.carries_on(old turn) and turn.keeps_meals(old turn) and turn.regains_nothing(old turn)
   claim turn.report.days.idle == 0 or turn.home.fields.all(field => field.weeds() == 0)
   claim every at, field in turn.home.fields { field.ripe() == (old turn).home.fields[at].ripe() }
 

@@ -9,7 +9,7 @@ pub data BillStep { fallback: BillFallback, raised: Money }
 
 pub fn settle_bills(edit turn: Turn) -> List<BillStep> {
   claim turn.carries_on(old turn) and turn.home.fields == old turn.home.fields
-  claim turn.keeps_meals(old turn)
+  claim turn.keeps_meals(old turn) and turn.regains_nothing(old turn)
 
   var steps = List<BillStep>()
   for fallback in copy turn.home.bill_fallbacks {
@@ -28,7 +28,7 @@ pub fn settle_bills(edit turn: Turn) -> List<BillStep> {
 
 // Gives up the fewest kilograms, days or goats that raise `target`, or else all that it can.
 pub fn raise(edit turn: Turn, source: BillFallback, target: Money) {
-  claim turn.carries_on(old turn)
+  claim turn.carries_on(old turn) and turn.regains_nothing(old turn)
 
   market = turn.week.market
   _ = match source {

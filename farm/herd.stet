@@ -64,6 +64,7 @@ pub fn Herd.buy(edit self, wanted: Count, budget: Money, price_per_kg: Price) ->
 // Ends the herd's week. Returns how many goats were born, and how many died.
 pub fn Herd.graze(edit self, gain: Gain) -> (Count, Count) {
   claim @goats.size == old @goats.size + result.0 - result.1
+  claim result.0 <= old @goats.size
 
   breed = @breed
   before = @goats.size

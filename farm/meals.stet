@@ -10,8 +10,12 @@ pub data FoodStep { fallback: FoodFallback, covered: Kg }
 
 pub fn feed(edit turn: Turn) -> List<FoodStep> {
   proved require turn.home.store.has_its_seed()
+  proved require turn.report.seed_eaten == 0 and turn.report.cash.bills_paid == 0
   claim turn.carries_on(old turn) and turn.home.fields == old turn.home.fields
   claim turn.has_reported_meals()
+  claim turn.report.seed_eaten == 0 or turn.is_down_to_seed(old turn.report.days.weeding)
+  claim turn.report.hunger.unmet == 0
+    or turn.has_no_means(turn.home.food_fallbacks.size, old turn.report.days.weeding)
 
   turn.eat_spare_grain()
 
@@ -21,6 +25,7 @@ pub fn feed(edit turn: Turn) -> List<FoodStep> {
     invariant savings == 0
       or every at in 0..rank { turn.home.food_fallbacks[at] is not :spend_cash }
     invariant not turn.is_short() or turn.has_tried(rank)
+    invariant turn.report.seed_eaten == 0 or turn.is_down_to_seed(old turn.report.days.weeding)
 
     shortfall = turn.shortfall()
     if shortfall == 0 { break }
@@ -41,7 +46,8 @@ fn fall_back(edit turn: Turn, fallback: FoodFallback, savings: Money) {
     or (turn.home.food_fallbacks.find(:eat_seed) is some(rank) and turn.has_tried(rank))
   proved require turn.has_tried(0)
   claim turn.carries_on(old turn)
-  claim turn.has_tried(0)
+  claim turn.has_tried(0) and turn.regains_nothing(old turn)
+  claim fallback is :eat_seed or turn.report.seed_eaten == old turn.report.seed_eaten
 
   // If that wasn't enough, this fallback is exhausted, and it hasn't revived any other.
   claim every other: FoodFallback {

@@ -28,3 +28,10 @@ pub spec fn bill_ranking(opening: [BillFallback], choices: [Choice]) -> [BillFal
   if last is :rank_bill_fallbacks(ranking) { return ranking }
   bill_ranking(opening, choices[..choices.size - 1])
 }
+
+// The days that the player chose to spend weeding, which no fallback may take.
+pub spec fn days_chosen_to_weed(choices: [Choice], done: [Count]) -> Int {
+  days = done.last() else return 0
+  earlier = days_chosen_to_weed(choices, done[..done.size - 1])
+  if choices.get(done.size - 1) is some(:weed(_, _)) { earlier + days } else { earlier }
+}

@@ -4,6 +4,7 @@
 import ./field { Field }
 import ./field_books { book_since, fields_balance, is_worked_from, one_book_changes }
 import ./household { BillFallback, FoodFallback, Household }
+import ./means { Means, means_left }
 import ./report { DayBook, Report }
 import ./units { Count, Days, Kg, Money, whole }
 import ./week { Week }
@@ -252,6 +253,7 @@ pub fn Turn.rank_food_fallbacks(edit self, ranking: [FoodFallback]) -> Count {
 // The end of the week
 
 pub fn Turn.grow(edit self) {
+  claim @regains_nothing(old self) and @keeps_meals(old self)
   claim @home.fields.size == old @home.fields.size
   claim if (old @report.crop_losses).is_empty() {
     @report.crop_losses.size == @home.fields.size and every at, field in @home.fields {
@@ -341,6 +343,22 @@ pub spec fn Turn.has_exhausted(self, fallback: FoodFallback) -> Bool {
 pub spec fn Turn.has_tried(self, count: Int) -> Bool {
   @home.store.held() == @home.store.seed
     and every rank, fallback in @home.food_fallbacks { rank >= count or @has_exhausted(fallback) }
+}
+
+pub spec fn Turn.means(self, chosen_weeding: Int) -> Means {
+  means_left(@home, @report, @week, chosen_weeding)
+}
+
+pub spec fn Turn.has_no_means(self, count: Int, chosen_weeding: Int) -> Bool {
+  @means(chosen_weeding).are_gone(@home.food_fallbacks, count, @week)
+}
+
+pub spec fn Turn.is_down_to_seed(self, chosen_weeding: Int) -> Bool {
+  @home.food_fallbacks.find(:eat_seed) is some(rank) and @has_no_means(rank, chosen_weeding)
+}
+
+pub spec fn Turn.regains_nothing(self, earlier: Turn) -> Bool {
+  @means(0).are_within(earlier.means(0))
 }
 
 pub spec fn Turn.is_short(self) -> Bool {

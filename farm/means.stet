@@ -1,0 +1,71 @@
+// What a family could still turn into a meal. Only claims use these terms. They judge a week by how
+// it ended, and don't share Turn.has_exhausted, so that a slip in that rule can't hide itself.
+
+import ./household { FoodFallback, Household }
+import ./report { Report }
+import ./week { Week }
+
+pub spec data Means {
+  spare_grain: Int,
+  grain_on_sale: Int,
+  // What's left of the cash that the week began with. Bills don't count, since meals come first.
+  savings: Int,
+  // Days that were idle, or went to weeding that the player hadn't chosen.
+  free_days: Int,
+  work_on_offer: Int,
+  has_goats: Bool,
+  credit: Int,
+  kin_grain: Int,
+  can_cut: Int,
+  seed: Int,
+}
+
+pub spec fn means_left(home: Household, report: Report, week: Week, chosen_weeding: Int) -> Means {
+  cash = report.cash
+  opening_cash = home.cash - cash.net()
+  Means {
+    spare_grain: home.store.held() - home.store.seed,
+    grain_on_sale: week.market.grain_on_sale - report.grain.bought,
+    savings: opening_cash - (cash.grain_purchases + cash.goat_purchases + cash.repaid),
+    free_days: report.days.idle + report.days.weeding - chosen_weeding,
+    work_on_offer: week.market.work_on_offer - report.days.wages,
+    has_goats: not home.herd.goats.is_empty(),
+    credit: week.market.credit_limit - home.debt,
+    kin_grain: week.kin_grain - report.grain.received,
+    can_cut: week.family.can_cut - report.hunger.cut,
+    seed: home.store.seed,
+  }
+}
+
+pub spec fn Means.could_use(self, fallback: FoodFallback, week: Week) -> Bool {
+  can_buy = @grain_on_sale > 0
+  match fallback {
+    :spend_cash => can_buy and @savings >= week.market.grain.buy
+    :work_for_wages => can_buy and @free_days > 0 and @work_on_offer > 0
+    :sell_goats => can_buy and @has_goats
+    :borrow => can_buy and @credit > 0
+    :ask_kin => @kin_grain > 0
+    :eat_less => @can_cut > 0
+    :eat_seed => @seed > 0
+  }
+}
+
+// There's no spare grain, and nothing is left of the first `count` fallbacks.
+pub spec fn Means.are_gone(self, ranking: [FoodFallback], count: Int, week: Week) -> Bool {
+  @spare_grain <= 0
+    and every rank, fallback in ranking { rank >= count or not @could_use(fallback, week) }
+}
+
+// Nothing has been regained since `earlier`.
+pub spec fn Means.are_within(self, earlier: Means) -> Bool {
+  @spare_grain <= earlier.spare_grain
+    and @grain_on_sale <= earlier.grain_on_sale
+    and @savings <= earlier.savings
+    and @free_days <= earlier.free_days
+    and @work_on_offer <= earlier.work_on_offer
+    and (earlier.has_goats or not @has_goats)
+    and @credit <= earlier.credit
+    and @kin_grain <= earlier.kin_grain
+    and @can_cut <= earlier.can_cut
+    and @seed <= earlier.seed
+}
