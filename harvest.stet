@@ -7,7 +7,9 @@ import ./farm/hindsight
 import ./farm/household { Household }
 import ./farm/meals { FoodStep, feed }
 import ./farm/means { means_left }
-import ./farm/orders { bill_ranking, days_chosen_to_weed, food_ranking, seed_reserved }
+import ./farm/orders {
+  amount_asked, bill_ranking, days_chosen_to_weed, food_ranking, seed_reserved,
+}
 import ./farm/report { Report }
 import ./farm/turn { Turn }
 import ./farm/units { Count, whole }
@@ -49,6 +51,12 @@ export fn advance(household: Household, week: Week) -> Outcome fails Problem {
           field < household.fields.size
         }
       })
+
+  // No choice is carried further than the player asked.
+  claim if succeeds {
+    result.done.size == week.choices.size
+      and every at, choice in week.choices { result.done[at] <= amount_asked(choice) }
+  }
 
   // **Grain.**
   claim if succeeds {
@@ -93,9 +101,8 @@ export fn advance(household: Household, week: Week) -> Outcome fails Problem {
   // carry_out says how large a new reserve is.
   claim if succeeds {
     sound_seed = min(household.store.seed, household.store.held() - result.report.grain.lost)
-    result.done.size == week.choices.size
-      and result.household.store.seed + result.report.seed_eaten
-        == seed_reserved(sound_seed, week.choices, result.done)
+    result.household.store.seed + result.report.seed_eaten
+      == seed_reserved(sound_seed, week.choices, result.done)
   }
 
   // **Rankings.** The ones that are kept, and that the meals follow, are the player's latest.
@@ -172,6 +179,7 @@ export fn advance(household: Household, week: Week) -> Outcome fails Problem {
 
 fn carry_out_choices(edit turn: Turn) -> List<Count> {
   claim result.size == turn.week.choices.size
+  claim every at, choice in turn.week.choices { result[at] <= amount_asked(choice) }
   claim turn.follows(old turn) and turn.keeps_fields(old turn)
   claim turn.week.choices.any(choice => choice is :reserve_seed(_)) or turn.keeps_seed(old turn)
   claim turn.home.fields.size == old turn.home.fields.size
@@ -191,6 +199,7 @@ fn carry_out_choices(edit turn: Turn) -> List<Count> {
   var done = List<Count>()
   for position, choice in week.choices {
     invariant done.size == position and turn.home.fields.size == old turn.home.fields.size
+    invariant every at in 0..position { done[at] <= amount_asked(week.choices[at]) }
     invariant every at, field in turn.home.fields {
       field.sown() == (old turn).home.fields[at].sown() + sown_in(at, week.choices, done)
     }
@@ -210,6 +219,7 @@ fn carry_out_choices(edit turn: Turn) -> List<Count> {
 }
 
 fn carry_out(edit turn: Turn, choice: Choice) -> Count {
+  claim result <= amount_asked(choice)
   claim turn.follows(old turn) and turn.keeps_fields(old turn)
   claim choice is :reserve_seed(_) or turn.keeps_seed(old turn)
   claim turn.home.fields.size == old turn.home.fields.size

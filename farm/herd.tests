@@ -35,6 +35,12 @@ test "the heaviest are sold first, and no more than are needed" {
   expect herd.sell(9, 9999, 10) == (2, 80)
 }
 
+test "a goat that's a gram heavier is sold first" {
+  var herd = herd_of([5001, 5000])
+  _ = herd.sell(1, 9999, 10)
+  expect herd.weights() == [5000]
+}
+
 test "buying stops when the money or the room runs out" {
   var herd = Herd { ..herd_of([]), room: 4 }
   expect herd.buy(1, 9999, 10) == (1, 200)

@@ -5,6 +5,17 @@ import ./household { BillFallback, FoodFallback }
 import ./units { Count }
 import ./week { Choice }
 
+pub spec fn amount_asked(choice: Choice) -> Int {
+  match choice {
+    :sell_grain(kg) | :buy_grain(kg) | :give_grain(kg) | :reserve_seed(kg) | :sow(_, kg) => kg
+    :work_for_wages(days) | :weed(_, days) | :harvest(_, days) => days
+    :sell_goats(count) | :buy_goats(count) => count
+    :borrow(amount) | :repay(amount) => amount
+    :rank_food_fallbacks(ranking) => ranking.size
+    :rank_bill_fallbacks(ranking) => ranking.size
+  }
+}
+
 // The seed that's in reserve, if `opening` was before the first choice. Only sowing draws on it.
 pub spec fn seed_reserved(opening: Int, choices: [Choice], done: [Count]) -> Int {
   kg = done.last() else return opening

@@ -1,10 +1,13 @@
-// Compares a week's fallbacks with a plain model, which finds one kilogram or one coin at a time.
+// Compares a week's trades and fallbacks with a plain model, which goes one kilogram or one coin at
+// a time.
 
 import ../harvest { advance }
+import ../farm/bills { BillStep }
 import ../farm/field { Crop, Field }
 import ../farm/herd { Breed, Herd }
 import ../farm/household { BillFallback, FoodFallback, Household }
-import ../farm/week { Family, Market, Prices, Week }
+import ../farm/meals { FoodStep }
+import ../farm/week { Choice, Family, Market, Prices, Week }
 import ./village { herd_of, home_with, millet }
 
 // The numbers are small, so that fallbacks often run out.
@@ -23,6 +26,7 @@ type Setup {
   weeds: Few,
   work_on_offer: Few,
   on_sale: Many,
+  goats_on_sale: Few,
   credit: Few,
   kin: Few,
   can_cut: Few,
@@ -36,10 +40,11 @@ type Model {
   spare: Int,
   seed: Int,
   cash: Int,
-  goat_kgs: List<Some>,
+  goat_kgs: List<Int>,
   days: Int,
   jobs: Int,
   on_sale: Int,
+  goats_on_sale: Int,
   credit: Int,
   kin: Int,
   can_cut: Int,
@@ -59,7 +64,7 @@ fn Model.raise_once(edit self, source: BillFallback, setup: Setup) -> Bool {
     } else {
       0
     }
-    :sell_goats => if @goat_kgs.pop() is some(kg) { Int(kg) } else { 0 }
+    :sell_goats => if @goat_kgs.pop() is some(kg) { kg } else { 0 }
     :borrow => if use_one(edit @credit) { 1 } else { 0 }
   }
 
@@ -89,15 +94,55 @@ fn Model.cover_one(edit self, fallback: FoodFallback, savings: Int, setup: Setup
   }
 }
 
+type Trade = sell_grain | buy_grain | give_grain | work | sell_goat | buy_goat | borrow | repay
+
+table choice_for(trade: Trade, amount: Few) -> Choice {
+  :sell_grain | _ => :sell_grain(amount)
+  :buy_grain  | _ => :buy_grain(amount)
+  :give_grain | _ => :give_grain(amount)
+  :work       | _ => :work_for_wages(amount)
+  :sell_goat  | _ => :sell_goats(amount)
+  :buy_goat   | _ => :buy_goats(amount)
+  :borrow     | _ => :borrow(amount)
+  :repay      | _ => :repay(amount)
+}
+
+fn Model.trade_one(edit self, trade: Trade, setup: Setup) -> Bool {
+  match trade {
+    :sell_grain => return @raise_once(:sell_grain, setup)
+    :work => return @raise_once(:work_for_wages, setup)
+    :sell_goat => return @raise_once(:sell_goats, setup)
+    :borrow => return @raise_once(:borrow, setup)
+    :give_grain => return use_one(edit @spare)
+    :buy_grain => {
+      if not @buy_one(none, 0, setup) { return false }
+      @spare += 1
+    }
+    :buy_goat => {
+      // There's room for 10 goats, and an adult of 9 kg costs 18 coins.
+      if @cash < 18 or @goat_kgs.size >= 10 or not use_one(edit @goats_on_sale) { return false }
+      @cash -= 18
+      @goat_kgs.push(9)
+    }
+    :repay => {
+      if @credit == setup.credit or not use_one(edit @cash) { return false }
+      @credit += 1
+    }
+  }
+
+  true
+}
+
 fn Setup.model(self) -> Model {
   Model {
     spare: @spare,
     seed: @seed,
     cash: @cash,
-    goat_kgs: @goat_kgs.sorted(),
+    goat_kgs: @goat_kgs.map(kg => Int(kg)).sorted(),
     days: @workdays,
     jobs: @work_on_offer,
     on_sale: @on_sale,
+    goats_on_sale: @goats_on_sale,
     credit: @credit,
     kin: @kin,
     can_cut: @can_cut,
@@ -120,8 +165,8 @@ fn Setup.week(self) -> Week {
     market: Market {
       grain: Prices { buy: @buy, sell: @sell },
       grain_on_sale: @on_sale,
-      goats: Prices { buy: 9, sell: 1 },
-      goats_on_sale: 0,
+      goats: Prices { buy: 2, sell: 1 },
+      goats_on_sale: @goats_on_sale,
       daily_wage: @wage,
       work_on_offer: @work_on_offer,
       credit_limit: @credit,
@@ -131,28 +176,47 @@ fn Setup.week(self) -> Week {
   }
 }
 
-test "the fallbacks agree with the model" (
+fn expect_agreement(
   setup: Setup,
-  for_food: List<FoodFallback>,
-  for_bills: List<BillFallback>,
+  trades: [(Trade, Few)],
+  for_food: [FoodFallback],
+  for_bills: [BillFallback],
 ) {
-  var model = setup.model(), short: Int = setup.food + setup.can_cut, savings: Int = setup.cash
+  var model = setup.model(), done = List<Int>()
+  for (trade, amount) in trades {
+    var count = 0
+    while count < amount and model.trade_one(trade, setup) { count += 1 }
+    done.push(count)
+  }
+
+  var short: Int = setup.food + setup.can_cut, savings = model.cash, food_steps = List<FoodStep>()
   while short > 0 and use_one(edit model.spare) { short -= 1 }
   for fallback in for_food {
     if fallback == :spend_cash { savings = 0 }
-    while short > 0 and model.cover_one(fallback, savings, setup) { short -= 1 }
+    var covered = 0
+    while covered < short and model.cover_one(fallback, savings, setup) { covered += 1 }
+    short -= covered
+    if covered > 0 { food_steps.push(FoodStep { fallback, covered }) }
   }
 
+  var bill_steps = List<BillStep>()
   for fallback in for_bills {
+    cash = model.cash
     while model.cash < setup.bill and model.raise_once(fallback, setup) {}
+    if model.cash != cash {
+      bill_steps.push(BillStep { fallback, raised: model.cash - cash })
+    }
   }
 
   var week = setup.week()
-  week.choices = [:rank_food_fallbacks(for_food), :rank_bill_fallbacks(for_bills)]
+  week.choices = trades.map(((trade, amount)) => choice_for(trade, amount))
+  week.choices += [:rank_food_fallbacks(for_food), :rank_bill_fallbacks(for_bills)]
   outcome = advance(setup.household(), week)
   home = outcome.household
   report = outcome.report
 
+  expect outcome.done.map(amount => Int(amount)) == done + [for_food.size, for_bills.size]
+  expect outcome.food_steps == food_steps and outcome.bill_steps == bill_steps
   expect report.hunger.unmet == short and report.hunger.cut == setup.can_cut - model.can_cut
   expect home.store.seed == model.seed and home.store.total() == model.spare + model.seed
   expect home.cash == max(model.cash - setup.bill, 0)
@@ -162,4 +226,21 @@ test "the fallbacks agree with the model" (
   expect report.grain.received == setup.kin - model.kin
   expect report.days.wages == setup.workdays - model.days
   expect report.days.weeding == min(model.days, setup.weeds)
+}
+
+test "the fallbacks agree with the model" (
+  setup: Setup,
+  for_food: List<FoodFallback>,
+  for_bills: List<BillFallback>,
+) {
+  expect_agreement(setup, [], for_food, for_bills)
+}
+
+test "the player's trades, and the fallbacks after them, agree with the model" (
+  setup: Setup,
+  trades: List<(Trade, Few)>,
+  for_food: List<FoodFallback>,
+  for_bills: List<BillFallback>,
+) {
+  expect_agreement(setup, trades, for_food, for_bills)
 }

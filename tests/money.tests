@@ -17,6 +17,16 @@ test "a week's goats are traded, and then graze" {
   expect outcome.household.herd == herd_of([19_900])
 }
 
+test "good grazing fattens the goats, and the week's kids are in its books" {
+  var home = Household { ..home_with(100), herd: herd_of([5000, 20_000]) }
+  home.herd.goats[1].weeks_bred = 2
+  var week = week_with([])
+  week.season.grazing = 300
+  outcome = advance(home, week)
+  expect outcome.report.goats == GoatBook { born: 1 }
+  expect outcome.household.herd == herd_of([5300, 20_000, 2000])
+}
+
 fn week_billing(bill: Sum, choices: [Choice]) -> Week {
   var week = Week { ..week_with(choices), bill }
   week.market.credit_limit = 500
