@@ -44,7 +44,7 @@ pub Problem is Shown {
 export fn advance(household: Household, week: Week) -> Outcome fails Problem {
   // A week is never refused for poverty, or for a choice that can't be carried out in full.
   claim succeeds
-    == (not is_too_large(household)
+    == (is_within_limits(household)
       and household.store.has_its_seed()
       and every choice in week.choices {
         if choice is :sow(field, _) | :weed(field, _) | :harvest(field, _) {
@@ -315,6 +315,15 @@ spec fn field_books(start: Household, week: Week, outcome: Outcome) -> [FieldBoo
       fields[at],
     )
   )
+}
+
+// The limits that README.md promises, written apart from is_too_large so that neither can drift.
+spec fn is_within_limits(household: Household) -> Bool {
+  household.store.held() <= 1_000_000_000
+    and household.store.lots.all(lot => lot.weeks_old <= 1_000_000_000)
+    and household.fields.all(field => field.weeds() <= 1_000_000_000)
+    and household.herd.goats.size <= 1_000_000
+    and max(household.cash, household.unpaid_bills) <= 1_000_000_000_000_000_000
 }
 
 fn find_problem(household: Household, week: Week) -> Problem? {

@@ -111,6 +111,22 @@ test "bills that are too large to add to are refused" {
   expect advance(home, largest_week()) fails :too_large
 }
 
+type Excess = grain | age | weeds | goats | cash | bills
+
+test "a household that's one over any limit is refused" {
+  var home = largest_household()
+  match each(Excess.all) {
+    :grain => home.store.lots.push(Lot { kg: 1 })
+    :age => home.store.lots[0].weeks_old += 1
+    :weeds => if edit home.fields[1].stage is :growing(crop) { crop.weeds += 1 }
+    :goats => home.herd.goats.push(Goat { grams: 1000 })
+    :cash => home.cash += 1
+    :bills => home.unpaid_bills += 1
+  }
+
+  expect advance(home, largest_week()) fails :too_large
+}
+
 test "the largest household can be valued" {
   kept = Week { ..largest_week(), choices: [] }
   spoiled = Week { ..kept, season: Season { store_loss: whole } }
