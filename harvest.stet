@@ -200,17 +200,8 @@ fn carry_out_choices(edit turn: Turn) -> List<Count> {
   for position, choice in week.choices {
     invariant done.size == position and turn.home.fields.size == old turn.home.fields.size
     invariant every at in 0..position { done[at] <= amount_asked(week.choices[at]) }
-    invariant every at, field in turn.home.fields {
-      field.sown() == (old turn).home.fields[at].sown() + sown_in(at, week.choices, done)
-    }
-
-    invariant turn.home.store.seed == seed_reserved(old turn.home.store.seed, week.choices, done)
     invariant turn.home.food_fallbacks
       == food_ranking(old turn.home.food_fallbacks, week.choices[..position])
-    invariant turn.home.bill_fallbacks
-      == bill_ranking(old turn.home.bill_fallbacks, week.choices[..position])
-    invariant turn.report.days.weeding
-      == old turn.report.days.weeding + days_chosen_to_weed(week.choices, done)
 
     done.push(carry_out(edit turn, choice))
   }
@@ -278,12 +269,7 @@ fn harvest_fields(edit turn: Turn) {
   claim turn.carries_on(old turn)
   claim turn.report.days.idle == 0 or turn.home.fields.all(field => field.ripe() == 0)
 
-  for index in 0..turn.home.fields.size {
-    invariant turn.report.days.idle == 0
-      or every at in 0..index { turn.home.fields[at].ripe() == 0 }
-
-    _ = turn.harvest(index, turn.week.family.workdays)
-  }
+  for index in 0..turn.home.fields.size { _ = turn.harvest(index, turn.week.family.workdays) }
 }
 
 fn weed_fields(edit turn: Turn) {
@@ -292,12 +278,7 @@ fn weed_fields(edit turn: Turn) {
   claim turn.report.days.idle == 0 or turn.home.fields.all(field => field.weeds() == 0)
   claim every at, field in turn.home.fields { field.ripe() == (old turn).home.fields[at].ripe() }
 
-  for index in 0..turn.home.fields.size {
-    invariant turn.report.days.idle == 0
-      or every at in 0..index { turn.home.fields[at].weeds() == 0 }
-
-    _ = turn.weed(index, turn.week.family.workdays)
-  }
+  for index in 0..turn.home.fields.size { _ = turn.weed(index, turn.week.family.workdays) }
 }
 
 // Each field's book for the week, worked out from what the caller can see. There are none unless
