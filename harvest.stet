@@ -72,6 +72,14 @@ export fn advance(household: Household, week: Week) -> Outcome fails Problem {
       and every at, field in household.fields { 0 <= books[at].reaped <= field.ripe() }
   }
 
+  // The weather is blamed for exactly its share of what the weeds left.
+  claim if succeeds {
+    every at, loss in result.report.crop_losses {
+      at < result.household.fields.size
+        and loss.matches_weather(result.household.fields[at], week.season)
+    }
+  }
+
   // **Workdays.**
   claim if succeeds {
     result.report.days.total() == week.family.workdays
@@ -217,6 +225,11 @@ fn carry_out(edit turn: Turn, choice: Choice) -> Count {
   claim every at, field in turn.home.fields {
     sown = if choice is :sow(index, _) and index == at { result } else { 0 }
     field.sown() == (old turn).home.fields[at].sown() + sown
+  }
+
+  // Grain is sold or given until there's nothing left but the seed.
+  claim if choice is :sell_grain(kg) | :give_grain(kg) {
+    result == min(kg, old turn.home.store.held() - old turn.home.store.seed)
   }
 
   // A new reserve is what the player asked for, or else all that's in the store.

@@ -92,7 +92,7 @@ pub fn Field.harvest(edit self, days: Workdays) -> (Kg, Days) {
 
 // Ends the field's week.
 pub fn Field.grow(edit self, season: Season) -> CropLoss {
-  claim @has_grown_from(old self, result)
+  claim @has_grown_from(old self, result) and result.matches_weather(self, season)
 
   match @stage {
     :fallow => CropLoss {}
@@ -115,6 +115,10 @@ pub spec fn Field.has_grown_from(self, earlier: Field, loss: CropLoss) -> Bool {
   @plot == earlier.plot
     and @standing() == earlier.standing() - loss.to_weeds - loss.to_weather
     and (loss.to_weeds == 0 or earlier.weeds() > 0)
+}
+
+pub spec fn CropLoss.matches_weather(self, after: Field, season: Season) -> Bool {
+  @to_weather == (after.standing() + @to_weather) * season.crop_loss / whole
 }
 
 fn Field.next_stage(self, crop: Crop, season: Season) -> Stage {

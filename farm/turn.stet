@@ -258,6 +258,7 @@ pub fn Turn.grow(edit self) {
   claim if (old @report.crop_losses).is_empty() {
     @report.crop_losses.size == @home.fields.size and every at, field in @home.fields {
       field.has_grown_from((old @home.fields)[at], @report.crop_losses[at])
+        and @report.crop_losses[at].matches_weather(field, @week.season)
     }
   }
 
