@@ -7,9 +7,9 @@
 - **Do meals or bills come first?** Meals do, and a bill that can't be paid waits.
 
 ## Rules that must always hold
-1. **Grain.** Every kilogram of grain is stored, eaten, sown, sold, given or lost.
-2. **Workdays.** A workday spent earning wages cannot also weed a field, or do any other job.
-3. **Seed.** Reserved seed is eaten only after every fallback that the player ranked ahead of it is exhausted. It's never sold or given away.
+1. **Grain.** Every kilogram of grain is stored, eaten, sown, sold, given or lost. In a field, it stands, is harvested, or is reported as lost.
+2. **Workdays.** A workday spent earning wages cannot also weed a field, or do any other job. Sowing and harvesting take the days that their kilograms need.
+3. **Seed.** Reserved seed is eaten only after every fallback that the player ranked ahead of it is exhausted. It's never sold or given away. A new reserve or a new ranking applies at once.
 4. **Money.** Every coin is accounted for, and the family never spends what it doesn't have.
 5. **Hunger.** Nobody goes hungry while there's spare grain, or a ranked fallback that could still help.
 6. **Hindsight.** A choice is blamed only for what would have gone differently without it.
@@ -25,4 +25,5 @@
 - Selling grain for a bill may take all but the seed, including what next week's meals would have needed.
 - Interest is rounded up, and isn't charged on unpaid bills. A loan is repaid only when the player chooses.
 - Meals that are cut weaken the family as much as meals that are unmet, for one week. Nobody dies.
+- `compare` values both plans at the prices of the one that was played.
 - The heaviest goats are sold first. Only goats at their adult weight breed, and one that wastes below its birth weight dies.

@@ -72,12 +72,22 @@ A later cost leaves all the other choices as they were, so the costs of several 
 These hold for every call of `advance` that returns.
 
 - **Grain.** The store changes by exactly what was harvested, bought and received, less what was eaten, sown, sold, given and lost.
-- **Workdays.** Each of the family's days is booked exactly once. Wages are paid only for days that are booked to wages, and weeding clears only as many days of weeds as are booked to it.
-- **Seed.** It's eaten only if that's ranked, the spare grain is gone, and each fallback ahead of it is exhausted at that moment. Otherwise it leaves the reserve only by being sown, by spoiling when there's no other grain, or by the player's setting a new reserve.
+- **Fields.** What stands in a field changes by exactly the yield of what was sown there, less what was harvested and what's reported as lost. Only grain that was ripe is harvested, and all of that reaches the store. The weather is blamed for exactly its share.
+- **Workdays.** Each of the family's days is booked exactly once, and only last week's hunger makes any too weak to work. Wages are paid only for days that are booked to wages, and weeding clears only as many days of weeds as are booked to it. Sowing and harvesting take exactly the days that each field's kilograms need. No day is idle while weeds take a crop, or a crop that was ripe waits.
+- **Seed.** It's eaten only if that's ranked, the spare grain is gone, and each fallback ahead of it is exhausted at that moment. Otherwise it leaves the reserve only by being sown, by spoiling when there's no other grain, or by the player's setting a new reserve. A new reserve is what the player asked for, or else the whole store, and it's kept in the same way from that choice on.
 - **Hunger.** Each kilogram of the week's meals is reported as eaten, cut or unmet. None is unmet while there's spare grain, or a ranked fallback that isn't exhausted.
-- **Money and goats.** Cash, debt, unpaid bills and the herd change by exactly what the books say.
-- **Refusals.** `advance` fails only for a field that doesn't exist, more seed than the store holds, or a household that's too large.
+- **Rankings.** The ranking that those two rules go by is the last that the player gave. Both rankings are kept for the next week.
+- **Last resorts.** A family that ate seed ends the week with no spare grain, and nothing usable of what was ranked ahead of it. One with unmet meals has nothing usable of any ranked fallback. Days that went to weeding count as usable unless the player chose that, and so does cash that went to bills. For cash, this counts only what the week began with, since a goat sold later may leave change.
+- **Choices.** None is carried further than the player asked, and sowing, weeding and harvesting go to the field that's named.
+- **Money and goats.** Cash, debt, unpaid bills and the herd change by exactly what the books say. Grain is bought and sold at the week's prices. The family gets no more grain, goats, paid work or credit than the week offers, and cuts no more meals than it's willing to.
+- **Refusals.** `advance` fails only for a field that doesn't exist, more seed than the store holds, or a household that's over the limits above.
 
 **Checked on every call:** no amount of grain, cash or days goes below zero, and nothing overflows. A breach would end the call with an error.
 
-**Only tested:** later costs and comparisons; the order of the week; that each choice, including a new ranking, does what it says; the prices paid for grain and goats; the rates of spoilage, growth, interest and weakness; that a fallback gives up no more than it has to, against a plain model; that the largest inputs don't overflow; and the Rust caller.
+**Only tested, against plain models:**
+- Later costs and comparisons. Nothing about them is proved. Their model has its own sums, but plays its weeks with `advance`.
+- That each choice is carried as far as it can be, and that a fallback gives up no more than it has to.
+- The order in which the fallbacks and the fields are taken, how bills are raised, and the steps that are reported.
+- How weeds grow and what they take, when a crop ripens, and the rate of interest.
+
+**Only tested, by examples:** the rest of the week's order; the prices of goats; the rates of spoilage, of goats' growth and of weakness; that the largest inputs don't overflow; and the Rust caller.
