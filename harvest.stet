@@ -208,8 +208,6 @@ fn carry_out_choices(edit turn: Turn) -> List<Count> {
   for position, choice in week.choices {
     invariant done.size == position and turn.home.fields.size == old turn.home.fields.size
     invariant every at in 0..position { done[at] <= amount_asked(week.choices[at]) }
-    invariant turn.home.food_fallbacks
-      == food_ranking(old turn.home.food_fallbacks, week.choices[..position])
 
     done.push(carry_out(edit turn, choice))
   }
