@@ -1,6 +1,7 @@
 // Advances a farming household week by week. Importing hindsight adds its exports to the crate.
 
 import ./farm/bills { BillStep, settle_bills }
+import ./farm/deals { Deal, booked, chosen, is_made_by }
 import ./farm/field_books { FieldBook, add_up_to, all_reaped, books_since, closing_book, sown_in }
 import ./farm/herd { max_goats }
 import ./farm/hindsight
@@ -202,6 +203,10 @@ fn carry_out_choices(edit turn: Turn) -> List<Count> {
   claim turn.home.bill_fallbacks == bill_ranking(old turn.home.bill_fallbacks, turn.week.choices)
   claim turn.report.days.weeding
     == old turn.report.days.weeding + days_chosen_to_weed(turn.week.choices, result)
+  claim every deal: Deal {
+    booked(deal, turn.report)
+      == booked(deal, old turn.report) + chosen(deal, turn.week.choices, result)
+  }
 
   week = turn.week
   var done = List<Count>()
@@ -223,6 +228,12 @@ fn carry_out(edit turn: Turn, choice: Choice) -> Count {
   claim every at, field in turn.home.fields {
     sown = if choice is :sow(index, _) and index == at { result } else { 0 }
     field.sown() == (old turn).home.fields[at].sown() + sown
+  }
+
+  // What's said to be done is what the books show, and no other deal is made.
+  claim every deal: Deal {
+    booked(deal, turn.report)
+      == booked(deal, old turn.report) + if is_made_by(deal, choice) { result } else { 0 }
   }
 
   // Grain is sold or given until there's nothing left but the seed.

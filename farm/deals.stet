@@ -1,0 +1,54 @@
+// What a family sells, buys, gives, earns, borrows and repays, and what accounts for it. Only
+// claims use these terms.
+
+import ./report { Report }
+import ./units { Count }
+import ./week { Choice }
+
+pub spec type Deal =
+  | sell_grain
+  | buy_grain
+  | give_grain
+  | work_for_wages
+  | sell_goats
+  | buy_goats
+  | borrow
+  | repay
+
+// The deal's line in the books, in the same unit as the choice that makes it.
+pub spec fn booked(deal: Deal, report: Report) -> Int {
+  match deal {
+    :sell_grain => report.grain.sold
+    :buy_grain => report.grain.bought
+    :give_grain => report.grain.given
+    :work_for_wages => report.days.wages
+    :sell_goats => report.goats.sold
+    :buy_goats => report.goats.bought
+    :borrow => report.cash.borrowed
+    :repay => report.cash.repaid
+  }
+}
+
+pub spec fn is_made_by(deal: Deal, choice: Choice) -> Bool {
+  match deal {
+    :sell_grain => choice is :sell_grain(_)
+    :buy_grain => choice is :buy_grain(_)
+    :give_grain => choice is :give_grain(_)
+    :work_for_wages => choice is :work_for_wages(_)
+    :sell_goats => choice is :sell_goats(_)
+    :buy_goats => choice is :buy_goats(_)
+    :borrow => choice is :borrow(_)
+    :repay => choice is :repay(_)
+  }
+}
+
+// How much of the deal the player chose. `done` has an entry for each choice made so far.
+pub spec fn chosen(deal: Deal, choices: [Choice], done: [Count]) -> Int {
+  amount = done.last() else return 0
+  earlier = chosen(deal, choices, done[..done.size - 1])
+  if choices.get(done.size - 1) is some(choice) and is_made_by(deal, choice) {
+    earlier + amount
+  } else {
+    earlier
+  }
+}
