@@ -92,6 +92,10 @@ export fn advance(household: Household, week: Week) -> Outcome fails Problem {
     result.report.days.too_weak == week.family.workdays * household.weakness / whole
   }
 
+  claim if succeeds and result.report.grain.eaten == week.family.food {
+    result.household.weakness == 0
+  }
+
   // No day is left idle while weeds take a crop, or a ripe one waits in the field.
   claim if succeeds and result.report.days.idle > 0 {
     result.report.crop_losses.all(loss => loss.to_weeds == 0)

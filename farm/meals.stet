@@ -13,6 +13,7 @@ pub fn feed(edit turn: Turn) -> List<FoodStep> {
   proved require turn.report.seed_eaten == 0 and turn.report.cash.bills_paid == 0
   claim turn.carries_on(old turn) and turn.home.fields == old turn.home.fields
   claim turn.has_reported_meals()
+  claim turn.report.grain.eaten < turn.week.family.food or turn.home.weakness == 0
   claim turn.report.seed_eaten == 0 or turn.is_down_to_seed(old turn.report.days.weeding)
   claim turn.report.hunger.unmet == 0
     or turn.has_no_means(turn.home.food_fallbacks.size, old turn.report.days.weeding)

@@ -230,6 +230,9 @@ pub fn Turn.eat_seed(edit self) {
   // **Seed.** It has to be ranked, and all that's ranked ahead of it has to be exhausted.
   proved require @home.food_fallbacks.find(:eat_seed) is some(rank) and @has_tried(rank)
 
+  // What's reported as eaten seed went into the week's meals.
+  claim @report.seed_eaten - old @report.seed_eaten == @report.grain.eaten - old @report.grain.eaten
+
   kg = @home.store.take_seed(@shortfall())
   @report.grain.eaten += kg
   @report.seed_eaten += kg
@@ -374,6 +377,7 @@ pub spec fn Turn.keeps_meals(self, earlier: Turn) -> Bool {
   @report.grain.eaten == earlier.report.grain.eaten
     and @report.hunger == earlier.report.hunger
     and @report.seed_eaten == earlier.report.seed_eaten
+    and @home.weakness == earlier.home.weakness
 }
 
 pub spec fn Turn.opening_grain(self) -> Int { @home.store.held() - @report.grain.net() }
