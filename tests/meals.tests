@@ -87,6 +87,15 @@ test "nothing is sold or borrowed for grain that the market doesn't have" {
   expect outcome.household.debt == 0
 }
 
+test "a fallback that raised too little for a kilogram is still reported" {
+  fallback = each(FoodFallback.sell_goats, FoodFallback.work_for_wages, FoodFallback.borrow)
+  var week = lean_week()
+  week.market.grain.buy = 150
+  home = poor_home([fallback, :ask_kin])
+  expect advance(home, week).household.cash > home.cash
+  expect steps(home, week) == [(fallback, 0), (:ask_kin, 2)]
+}
+
 test "working for food takes days from the weeding" {
   crop = Crop { sown: 20, expected: 600, weeks_left: 3, weeds: 6 }
   var home = poor_home([:work_for_wages])
