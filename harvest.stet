@@ -1,7 +1,9 @@
 // Advances a farming household week by week. Importing hindsight adds its exports to the crate.
 
 import ./farm/bills { BillStep, settle_bills }
-import ./farm/deals { Deal, booked, chosen, is_made_by }
+import ./farm/deals {
+  Deal, booked, chosen, has_no_deals_since, is_in_bill_steps, is_in_food_steps, is_made_by,
+}
 import ./farm/field_books { FieldBook, add_up_to, all_reaped, books_since, closing_book, sown_in }
 import ./farm/herd { max_goats }
 import ./farm/hindsight
@@ -57,6 +59,16 @@ export fn advance(household: Household, week: Week) -> Outcome fails Problem {
   claim if succeeds {
     result.done.size == week.choices.size
       and every at, choice in week.choices { result.done[at] <= amount_asked(choice) }
+  }
+
+  // Nothing is sold, bought, given, earned, borrowed or repaid behind the player's back. It was
+  // chosen, or else it's the work of a fallback that's reported.
+  claim if succeeds {
+    every deal: Deal {
+      booked(deal, result.report) == chosen(deal, week.choices, result.done)
+        or is_in_food_steps(deal, result.food_steps)
+        or is_in_bill_steps(deal, result.bill_steps)
+    }
   }
 
   // **Grain.**
@@ -292,7 +304,7 @@ fn carry_out(edit turn: Turn, choice: Choice) -> Count {
 
 fn harvest_fields(edit turn: Turn) {
   proved require turn.report.days.total() == turn.week.family.workdays
-  claim turn.carries_on(old turn)
+  claim turn.carries_on(old turn) and has_no_deals_since(old turn.report, turn.report)
   claim turn.report.days.idle == 0 or turn.home.fields.all(field => field.ripe() == 0)
 
   for index in 0..turn.home.fields.size { _ = turn.harvest(index, turn.week.family.workdays) }
@@ -301,6 +313,7 @@ fn harvest_fields(edit turn: Turn) {
 fn weed_fields(edit turn: Turn) {
   proved require turn.report.days.total() == turn.week.family.workdays
   claim turn.carries_on(old turn) and turn.keeps_meals(old turn) and turn.regains_nothing(old turn)
+  claim has_no_deals_since(old turn.report, turn.report)
   claim turn.report.days.idle == 0 or turn.home.fields.all(field => field.weeds() == 0)
   claim every at, field in turn.home.fields { field.ripe() == (old turn).home.fields[at].ripe() }
 

@@ -1,6 +1,9 @@
 // What a family sells, buys, gives, earns, borrows and repays, and what accounts for it. Only
 // claims use these terms.
 
+import ./bills { BillStep }
+import ./household { BillFallback, FoodFallback }
+import ./meals { FoodStep }
 import ./report { Report }
 import ./units { Count }
 import ./week { Choice }
@@ -51,4 +54,35 @@ pub spec fn chosen(deal: Deal, choices: [Choice], done: [Count]) -> Int {
   } else {
     earlier
   }
+}
+
+pub spec fn finds_food(deal: Deal, fallback: FoodFallback) -> Bool {
+  match fallback {
+    :spend_cash => deal is :buy_grain
+    :work_for_wages => deal is :work_for_wages | :buy_grain
+    :sell_goats => deal is :sell_goats | :buy_grain
+    :borrow => deal is :borrow | :buy_grain
+    :ask_kin | :eat_less | :eat_seed => false
+  }
+}
+
+pub spec fn raises_money(deal: Deal, fallback: BillFallback) -> Bool {
+  match fallback {
+    :sell_grain => deal is :sell_grain
+    :work_for_wages => deal is :work_for_wages
+    :sell_goats => deal is :sell_goats
+    :borrow => deal is :borrow
+  }
+}
+
+pub spec fn is_in_food_steps(deal: Deal, steps: [FoodStep]) -> Bool {
+  steps.any(step => finds_food(deal, step.fallback))
+}
+
+pub spec fn is_in_bill_steps(deal: Deal, steps: [BillStep]) -> Bool {
+  steps.any(step => raises_money(deal, step.fallback))
+}
+
+pub spec fn has_no_deals_since(earlier: Report, report: Report) -> Bool {
+  every deal: Deal { booked(deal, report) == booked(deal, earlier) }
 }

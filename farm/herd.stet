@@ -38,6 +38,7 @@ pub fn Goat.value(self, price_per_kg: Price) -> Money { @grams * price_per_kg / 
 pub fn Herd.sell(edit self, most: Count, target: Money, price_per_kg: Price) -> (Count, Money) {
   claim @goats.size == old @goats.size - result.0
   claim result.0 == most or result.1 >= target or @goats.is_empty()
+  claim result.0 == 0 or result.1 > 0
 
   @goats.sort_by(goat => goat.grams)
   var sold = 0, proceeds = 0

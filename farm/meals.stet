@@ -1,6 +1,7 @@
 // Feeds the family, from its spare grain and then by its fallbacks.
 
 import ./bills { raise }
+import ./deals { Deal, booked, finds_food, is_in_food_steps }
 import ./household { BillFallback, FoodFallback }
 import ./turn { Turn }
 import ./units { Kg, Money }
@@ -17,6 +18,9 @@ pub fn feed(edit turn: Turn) -> List<FoodStep> {
   claim turn.report.seed_eaten == 0 or turn.is_down_to_seed(old turn.report.days.weeding)
   claim turn.report.hunger.unmet == 0
     or turn.has_no_means(turn.home.food_fallbacks.size, old turn.report.days.weeding)
+  claim every deal: Deal {
+    booked(deal, turn.report) == booked(deal, old turn.report) or is_in_food_steps(deal, result)
+  }
 
   turn.eat_spare_grain()
 
@@ -27,6 +31,9 @@ pub fn feed(edit turn: Turn) -> List<FoodStep> {
       or every at in 0..rank { turn.home.food_fallbacks[at] is not :spend_cash }
     invariant not turn.is_short() or turn.has_tried(rank)
     invariant turn.report.seed_eaten == 0 or turn.is_down_to_seed(old turn.report.days.weeding)
+    invariant every deal: Deal {
+      booked(deal, turn.report) == booked(deal, old turn.report) or is_in_food_steps(deal, steps)
+    }
 
     shortfall = turn.shortfall()
     if shortfall == 0 { break }
@@ -49,6 +56,12 @@ fn fall_back(edit turn: Turn, fallback: FoodFallback, savings: Money) {
   claim turn.carries_on(old turn)
   claim turn.has_tried(0) and turn.regains_nothing(old turn)
   claim fallback is :eat_seed or turn.report.seed_eaten == old turn.report.seed_eaten
+  claim turn.shortfall() <= old turn.shortfall()
+  claim every deal: Deal {
+    booked(deal, turn.report) == booked(deal, old turn.report)
+      or (finds_food(deal, fallback)
+        and (turn.shortfall() < old turn.shortfall() or turn.home.cash > old turn.home.cash))
+  }
 
   // If that wasn't enough, this fallback is exhausted, and it hasn't revived any other.
   claim every other: FoodFallback {

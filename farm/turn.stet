@@ -1,6 +1,7 @@
 // A week in progress. Only this module can change the household, and each of its actions writes in
 // the books what it did. An action does as much as it can of what's wanted, and returns how much.
 
+import ./deals { has_no_deals_since }
 import ./field { Field }
 import ./field_books { book_since, fields_balance, is_worked_from, one_book_changes }
 import ./household { BillFallback, FoodFallback, Household }
@@ -257,6 +258,7 @@ pub fn Turn.rank_food_fallbacks(edit self, ranking: [FoodFallback]) -> Count {
 
 pub fn Turn.grow(edit self) {
   claim @regains_nothing(old self) and @keeps_meals(old self)
+  claim has_no_deals_since(old @report, @report)
   claim @home.fields.size == old @home.fields.size
   claim if (old @report.crop_losses).is_empty() {
     @report.crop_losses.size == @home.fields.size and every at, field in @home.fields {

@@ -193,10 +193,11 @@ fn expect_agreement(
   while short > 0 and use_one(edit model.spare) { short -= 1 }
   for fallback in for_food {
     if fallback == :spend_cash { savings = 0 }
+    before = model
     var covered = 0
     while covered < short and model.cover_one(fallback, savings, setup) { covered += 1 }
     short -= covered
-    if covered > 0 { food_steps.push(FoodStep { fallback, covered }) }
+    if model != before { food_steps.push(FoodStep { fallback, covered }) }
   }
 
   var bill_steps = List<BillStep>()
