@@ -6,7 +6,8 @@ import ./household { BillFallback, FoodFallback }
 import ./turn { Turn }
 import ./units { Kg, Money }
 
-// A fallback that was used, and how much of the shortfall it covered.
+// A fallback that was used, and how much of the shortfall it covered. That's 0 if all that it could
+// raise was less than a kilogram's price.
 pub data FoodStep { fallback: FoodFallback, covered: Kg }
 
 pub fn feed(edit turn: Turn) -> List<FoodStep> {
@@ -38,11 +39,12 @@ pub fn feed(edit turn: Turn) -> List<FoodStep> {
     shortfall = turn.shortfall()
     if shortfall == 0 { break }
 
+    cash = turn.home.cash
     if fallback is :spend_cash { savings = 0 }
     fall_back(edit turn, fallback, savings)
 
     covered = shortfall - turn.shortfall()
-    if covered > 0 { steps.push(FoodStep { fallback, covered }) }
+    if covered > 0 or turn.home.cash > cash { steps.push(FoodStep { fallback, covered }) }
   }
 
   turn.record_hunger()
