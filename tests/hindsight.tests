@@ -167,6 +167,21 @@ test "a choice that did nothing is blamed for nothing" (
   expect later_costs(busy_home(), weeks)[0].effect == Effect {}
 }
 
+test "selling no goats doesn't change which one is sold later" {
+  // The two come to weigh the same, but the first is a week nearer to its kid.
+  start = Household { ..home_with(100), herd: herd_of([20_000, 19_000]) }
+  var weeks = [week_with([:sell_goats(0)]), week_with([]), week_with([:sell_goats(1)])]
+  weeks[0].season.grazing = 500
+  weeks[1].season.grazing = 500
+  expect later_costs(start, weeks)[0].effect == Effect {}
+}
+
+test "harvesting for no days doesn't clear a field for sowing" {
+  start = Household { ..home_with(100), fields: [Field { plot: millet, stage: :ripe(0) }] }
+  week = Week { ..week_with([:harvest(0, 0), :sow(0, 20)]), season: Season { can_sow: true } }
+  expect later_costs(start, [week])[0].effect == Effect {}
+}
+
 // A plain model, which shares none of hindsight.stet's sums. Where it can, it works a figure out
 // from the week and the household, and not from the line of the report that the library adds up.
 
