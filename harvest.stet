@@ -252,6 +252,12 @@ fn carry_out(edit turn: Turn, choice: Choice) -> Count {
       == booked(deal, old turn.report) + if is_made_by(deal, choice) { result } else { 0 }
   }
 
+  // **Hindsight.** A choice of which nothing was done leaves no trace that could be blamed on it.
+  // An empty reserve or ranking does replace the old one.
+  claim result > 0
+    or choice is :reserve_seed(_) | :rank_food_fallbacks(_) | :rank_bill_fallbacks(_)
+    or (turn.home == old turn.home and turn.report == old turn.report)
+
   // Grain is sold or given until there's nothing left but the seed.
   claim if choice is :sell_grain(kg) | :give_grain(kg) {
     result == min(kg, old turn.home.store.held() - old turn.home.store.seed)

@@ -41,6 +41,27 @@ test "a goat that's a gram heavier is sold first" {
   expect herd.weights() == [5000]
 }
 
+// There are few weights, so that many goats tie.
+type Few = Int where 1 <= it <= 4
+
+test "a sale leaves the other goats as they were listed" (kgs: List<Few>, most: Count) {
+  var herd = herd_of(kgs.map(kg => kg * 1000))
+  for at in 0..kgs.size { herd.goats[at].weeks_bred = at }  // This tells them apart.
+
+  var kept = copy herd.goats
+  for _ in 0..min(most, kgs.size) {
+    var heaviest = 0
+    for at, goat in kept {
+      if goat.grams >= kept[heaviest].grams { heaviest = at }
+    }
+
+    _ = kept.remove(heaviest)
+  }
+
+  _ = herd.sell(most, Int.max_value(), 10)
+  expect herd.goats == kept
+}
+
 test "buying stops when the money or the room runs out" {
   var herd = Herd { ..herd_of([]), room: 4 }
   expect herd.buy(1, 9999, 10) == (1, 200)

@@ -66,6 +66,7 @@ pub fn Store.take_for_sowing(edit self, wanted: Kg) -> Kg {
 fn take_oldest(edit lots: List<Lot>, kg: Kg) {
   require kg <= lots.sum(lot => lot.kg)
   claim lots.sum(lot => lot.kg) == (old lots).sum(lot => lot.kg) - kg
+  claim kg > 0 or lots == old lots
 
   var left = kg
   while left > 0 {
