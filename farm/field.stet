@@ -86,7 +86,7 @@ pub fn Field.harvest(edit self, days: Workdays) -> (Kg, Days) {
 
   :ripe(standing) = @stage else return (0, 0)
   kg = min(standing, days * @plot.harvested_per_day)
-  @stage = ripe_or_fallow(standing - kg)
+  if kg > 0 { @stage = ripe_or_fallow(standing - kg) }
   (kg, kg.ceil_div(@plot.harvested_per_day))
 }
 

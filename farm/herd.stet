@@ -34,20 +34,22 @@ pub data Herd {
 pub fn Goat.value(self, price_per_kg: Price) -> Money { @grams * price_per_kg / 1000 }
 
 // Sells the heaviest goats, until `most` are sold or they've raised `target`. Returns how many were
-// sold, and what they raised.
+// sold, and what they raised. The rest keep their order, since it settles later ties.
 pub fn Herd.sell(edit self, most: Count, target: Money, price_per_kg: Price) -> (Count, Money) {
   claim @goats.size == old @goats.size - result.0
   claim result.0 == most or result.1 >= target or @goats.is_empty()
   claim result.0 == 0 or result.1 > 0
 
-  @goats.sort_by(goat => goat.grams)
+  var unsold = List.filled_by(@goats.size, at => at)
+  unsold.sort_by(at => @goats[at].grams)
   var sold = 0, proceeds = 0
   while sold < most and proceeds < target {
-    goat = @goats.pop() else break
+    at = unsold.pop() else break
     sold += 1
-    proceeds += goat.value(price_per_kg)
+    proceeds += @goats[at].value(price_per_kg)
   }
 
+  if sold > 0 { @goats = unsold.sorted().map(at => @goats[at]) }
   (sold, proceeds)
 }
 
