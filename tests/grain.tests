@@ -1,5 +1,6 @@
 import ../harvest { advance }
 import ../farm/report { CashBook, GrainBook }
+import ../farm/week { Choice }
 import ./village { home_with, week_with }
 
 test "a week's grain is lost, sold, given, bought and eaten" {
@@ -27,6 +28,19 @@ test "buying stops when the cash or the market's grain runs out" {
   week = week_with([:buy_grain(70), :buy_grain(70)])
   expect advance(home_with(0, cash: 119), week).done == [3, 0]
   expect advance(home_with(0, cash: 9000), week).done == [70, 30]
+}
+
+test "grain that's bought a little at a time spoils like any other" {
+  // Both ways put by 90 kg, in one week or over thirty.
+  (weeks, purchases, kg) = each((1, 90, 1), (30, 1, 3))
+  var home = home_with(0, cash: 2700)
+  var week = week_with(List.filled(purchases, Choice.buy_grain(kg)))
+  week.family.food = 0
+  for _ in 0..weeks { home = advance(home, week).household }
+
+  var damp = week_with([])
+  damp.season.store_loss = 3000
+  expect advance(home, damp).report.grain.lost == 27
 }
 
 test "an impossible household is refused" {
