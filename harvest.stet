@@ -76,6 +76,12 @@ export fn advance(household: Household, week: Week) -> Outcome fails Problem {
     result.household.store.held() == household.store.held() + result.report.grain.net()
   }
 
+  // The store loses its share to within a kilogram, however its grain is divided into lots.
+  claim if succeeds {
+    due = household.store.due_to_spoil(week.season.store_loss)
+    -whole < result.report.grain.lost * whole - due < whole
+  }
+
   // **Fields.** What has left each field was lost, or else was ripe and reached the store. Sowing
   // and harvesting took the days that each field's kilograms need.
   claim if succeeds {

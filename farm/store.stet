@@ -25,6 +25,11 @@ pub spec fn Store.held(self) -> Int { @lots.sum(lot => lot.kg) }
 
 pub spec fn Store.has_its_seed(self) -> Bool { @seed <= @held() }
 
+// What a week should take of the whole store, in ten-thousandths of a kilogram.
+pub spec fn Store.due_to_spoil(self, season_loss: Int) -> Int {
+  @lots.sum(lot => lot.kg * min(@fresh_loss + @loss_rise * lot.weeks_old + season_loss, whole))
+}
+
 pub fn Store.total(self) -> Kg { @lots.sum(lot => lot.kg) }
 
 // The grain that isn't reserved as seed.
@@ -84,6 +89,7 @@ fn take_oldest(edit lots: List<Lot>, kg: Kg) {
 pub fn Store.age(edit self, season_loss: Share) -> Kg {
   claim @held() == old @held() - result
   claim @seed == min(old @seed, @held())
+  claim -whole < result * whole - (old self).due_to_spoil(season_loss) < whole
 
   // The game may list its lots in any order.
   @lots.sort_by(lot => -lot.weeks_old)
