@@ -3,12 +3,7 @@
 import ./units { Count, Kg, Share, whole }
 
 // Grain that entered the store together.
-pub data Lot {
-  kg: Kg,
-  weeks_old: Count = 0,
-  // The share of a kilogram that has spoiled, but hasn't yet been counted as lost.
-  spoiling: Share = 0,
-} where spoiling < whole
+pub data Lot { kg: Kg, weeks_old: Count = 0 }
 
 pub data Store {
   lots: List<Lot>,
@@ -18,7 +13,9 @@ pub data Store {
   fresh_loss: Share = 0,
   // What each week of a lot's age adds to that share, as weevils breed.
   loss_rise: Share = 0,
-}
+  // The share of a kilogram that has spoiled, but hasn't yet been counted as lost.
+  spoiling: Share = 0,
+} where spoiling < whole
 
 // The total for claims, whose arithmetic can't overflow.
 pub spec fn Store.held(self) -> Int { @lots.sum(lot => lot.kg) }
@@ -27,7 +24,11 @@ pub spec fn Store.has_its_seed(self) -> Bool { @seed <= @held() }
 
 // What a week should take of the whole store, in ten-thousandths of a kilogram.
 pub spec fn Store.due_to_spoil(self, season_loss: Int) -> Int {
-  @lots.sum(lot => lot.kg * min(@fresh_loss + @loss_rise * lot.weeks_old + season_loss, whole))
+  spoilage(@lots, @fresh_loss + season_loss, @loss_rise)
+}
+
+spec fn spoilage(lots: [Lot], base: Int, rise: Int) -> Int {
+  lots.sum(lot => lot.kg * min(base + rise * lot.weeks_old, whole))
 }
 
 pub fn Store.total(self) -> Kg { @lots.sum(lot => lot.kg) }
@@ -89,27 +90,25 @@ fn take_oldest(edit lots: List<Lot>, kg: Kg) {
 pub fn Store.age(edit self, season_loss: Share) -> Kg {
   claim @held() == old @held() - result
   claim @seed == min(old @seed, @held())
-  claim -whole < result * whole - (old self).due_to_spoil(season_loss) < whole
+  claim result * whole + @spoiling == (old self).due_to_spoil(season_loss) + old @spoiling
 
   // The game may list its lots in any order.
   @lots.sort_by(lot => -lot.weeks_old)
 
+  spec sorted = @lots
   var lost = 0
-  for edit lot in @lots {
+  for at, edit lot in @lots {
+    invariant lost * whole + @spoiling
+      == spoilage(sorted[..at], @fresh_loss + season_loss, @loss_rise) + old @spoiling
+
     share = min(@fresh_loss + @loss_rise * lot.weeks_old + season_loss, whole)
-    lost += lot.age(share)
+    spoiled = lot.kg * share + @spoiling
+    lot = Lot { kg: lot.kg - spoiled / whole, weeks_old: lot.weeks_old + 1 }
+    lost += spoiled / whole
+    @spoiling = spoiled % whole
   }
 
   @lots.retain(lot => lot.kg > 0)
   @seed = min(@seed, @total())
-  lost
-}
-
-fn Lot.age(edit self, loss: Share) -> Kg {
-  claim @kg == old @kg - result
-
-  spoiled = @kg * loss + @spoiling
-  lost = spoiled / whole
-  self = Lot { kg: @kg - lost, weeks_old: @weeks_old + 1, spoiling: spoiled % whole }
   lost
 }

@@ -3,12 +3,21 @@ test "older grain spoils faster" {
   expect store.age(0) == 10
   expect store.age(0) == 19  // 2% of 990 is 19.8.
   expect store.age(0) == 29  // 3% of 971 is 29.13, and 0.8 was carried over.
-  expect store.lots == [Lot { kg: 942, weeks_old: 3, spoiling: 9300 }]
+  expect store.lots == [Lot { kg: 942, weeks_old: 3 }] and store.spoiling == 9300
 }
 
 test "a loss of under a kilogram a week still adds up" {
   var store = Store { lots: [Lot { kg: 25 }], fresh_loss: 100 }
   for lost in [0, 0, 0, 1] { expect store.age(0) == lost }
+}
+
+test "the part of a kilogram that has spoiled outlasts its lot" {
+  var store = Store { lots: [], fresh_loss: 100 }
+  for lost in [0, 0, 0, 1] {
+    store.add(25)
+    expect store.age(0) == lost
+    _ = store.take_spare(25)
+  }
 }
 
 test "a bad season adds to the loss, up to everything" {

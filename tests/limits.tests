@@ -40,9 +40,9 @@ fn largest_household() -> Household {
   }
 
   crop = Crop { sown: million, expected: billion, weeks_left: 9, weeds: billion }
-  lot = Lot { kg: billion, weeks_old: billion, spoiling: whole - 1 }
+  lot = Lot { kg: billion, weeks_old: billion }
   Household {
-    store: Store { lots: [lot] },
+    store: Store { lots: [lot], spoiling: whole - 1 },
     herd: Herd {
       breed: Breed { birth_grams: million, adult_grams: million, weeks_per_kid: everything },
       room: million,

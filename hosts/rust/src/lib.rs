@@ -19,7 +19,7 @@ pub fn household() -> Household {
         weed_loss: 2,
     };
     let lots = vec![Lot::with_defaults(1300)];
-    let store = Store { lots, seed: 0, fresh_loss: 20, loss_rise: 3 };
+    let store = Store { fresh_loss: 20, loss_rise: 3, ..Store::with_defaults(lots) };
     let herd = Herd {
         breed: Breed { birth_grams: 2500, adult_grams: 25_000, weeks_per_kid: 14 },
         room: 12,

@@ -21,7 +21,7 @@ fn a_week_returns_the_household_and_its_books() {
     assert_eq!(outcome.done, [30]);
     assert_eq!(outcome.report.grain.eaten, 20);
     assert_eq!(outcome.household.cash, 600);
-    assert_eq!(outcome.household.store.lots, [Lot { kg: 50, weeks_old: 1, spoiling: 0 }]);
+    assert_eq!(outcome.household.store.lots, [Lot { kg: 50, weeks_old: 1 }]);
 }
 
 #[test]
