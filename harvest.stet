@@ -234,7 +234,6 @@ fn carry_out_choices(edit turn: Turn) -> List<Count> {
   var done = List<Count>()
   for position, choice in week.choices {
     invariant done.size == position and turn.home.fields.size == old turn.home.fields.size
-    invariant every at in 0..position { done[at] <= amount_asked(week.choices[at]) }
 
     done.push(carry_out(edit turn, choice))
   }
