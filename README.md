@@ -57,6 +57,8 @@ Amounts are whole kilograms, coins and workdays, and shares are out of 10,000. `
 
 A later cost leaves all the other choices as they were, so the costs of several choices don't add up. Use `compare` for a group of them. Its `cost` is only the loss of wealth, so show `hunger` and `wages` beside it: above, the family makes up its loss with six days of work. `later_costs` replays once for each choice, so its time grows with the square of a game's length.
 
+Both replay from `start`, so they don't know of any change that the game made to the household between weeks, such as a windfall or a new field. After such a change, start again from the changed household.
+
 ## The order of a week
 
 1. The store ages and spoils. The week's bill and interest fall due.
@@ -71,14 +73,15 @@ A later cost leaves all the other choices as they were, so the costs of several 
 
 These hold for every call of `advance` that returns.
 
-- **Grain.** The store changes by exactly what was harvested, bought and received, less what was eaten, sown, sold, given and lost.
+- **Grain.** The store changes by exactly what was harvested, bought and received, less what was eaten, sown, sold, given and lost. It loses the share that its age and the season give, to within a kilogram, however it's divided into lots.
 - **Fields.** What stands in a field changes by exactly the yield of what was sown there, less what was harvested and what's reported as lost. Only grain that was ripe is harvested, and all of that reaches the store. The weather is blamed for exactly its share.
-- **Workdays.** Each of the family's days is booked exactly once, and only last week's hunger makes any too weak to work. Wages are paid only for days that are booked to wages, and weeding clears only as many days of weeds as are booked to it. Sowing and harvesting take exactly the days that each field's kilograms need. No day is idle while weeds take a crop, or a crop that was ripe waits.
+- **Workdays.** Each of the family's days is booked exactly once, and none is too weak to work after a week of full meals. Wages are paid only for days that are booked to wages, and weeding clears only as many days of weeds as are booked to it. Sowing and harvesting take exactly the days that each field's kilograms need. No day is idle while weeds take a crop, or a crop that was ripe waits.
 - **Seed.** It's eaten only if that's ranked, the spare grain is gone, and each fallback ahead of it is exhausted at that moment. Otherwise it leaves the reserve only by being sown, by spoiling when there's no other grain, or by the player's setting a new reserve. A new reserve is what the player asked for, or else the whole store, and it's kept in the same way from that choice on.
 - **Hunger.** Each kilogram of the week's meals is reported as eaten, cut or unmet. None is unmet while there's spare grain, or a ranked fallback that isn't exhausted.
 - **Rankings.** The ranking that those two rules go by is the last that the player gave. Both rankings are kept for the next week.
-- **Last resorts.** A family that ate seed ends the week with no spare grain, and nothing usable of what was ranked ahead of it. One with unmet meals has nothing usable of any ranked fallback. Days that went to weeding count as usable unless the player chose that, and so does cash that went to bills. For cash, this counts only what the week began with, since a goat sold later may leave change.
-- **Choices.** None is carried further than the player asked, and sowing, weeding and harvesting go to the field that's named.
+- **Last resorts.** A family that ate seed ends the week with no spare grain, and nothing usable of what was ranked ahead of it. One with unmet meals has nothing usable of any ranked fallback. Days that went to weeding count as usable unless the player chose that, and so does cash that went to bills. Days that went to a harvest don't. For cash, this counts only what the week began with, since a goat sold later may leave change.
+- **Choices.** None is carried further than the player asked, and sowing, weeding and harvesting go to the field that's named. One of which nothing was done changes nothing, unless it sets an empty reserve or ranking.
+- **No hidden deals.** What the books show as sold, bought, given, earned, borrowed or repaid is exactly what was done of the player's choices, unless a fallback that makes that kind of deal is reported.
 - **Money and goats.** Cash, debt, unpaid bills and the herd change by exactly what the books say. Grain is bought and sold at the week's prices. The family gets no more grain, goats, paid work or credit than the week offers, and cuts no more meals than it's willing to.
 - **Refusals.** `advance` fails only for a field that doesn't exist, more seed than the store holds, or a household that's over the limits above.
 
@@ -86,8 +89,9 @@ These hold for every call of `advance` that returns.
 
 **Only tested, against plain models:**
 - Later costs and comparisons. Nothing about them is proved. Their model has its own sums, but plays its weeks with `advance`.
-- That each choice is carried as far as it can be, and that a fallback gives up no more than it has to.
-- The order in which the fallbacks and the fields are taken, how bills are raised, and the steps that are reported.
+- That each choice is carried as far as it can be, and that a fallback stops once it has raised enough.
+- The order in which the fallbacks and the fields are taken, how bills are raised, which goats are sold, and the amounts in the steps that are reported.
+- That a fallback which isn't ranked is never used. Only for the seed is that proved.
 - How weeds grow and what they take, when a crop ripens, and the rate of interest.
 
-**Only tested, by examples:** the rest of the week's order; the prices of goats; the rates of spoilage, of goats' growth and of weakness; that the largest inputs don't overflow; and the Rust caller.
+**Only tested, by examples:** the rest of the week's order; the prices of goats; that the oldest grain goes first; the rates of goats' growth and of weakness; that the largest inputs don't overflow; and the Rust caller.
