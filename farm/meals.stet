@@ -3,6 +3,7 @@
 import ./bills { raise }
 import ./deals { Deal, booked, finds_food, is_in_food_steps }
 import ./household { BillFallback, FoodFallback }
+import ./purse { bought_in, buys_a_kg, has_come_up, meal_money, raised }
 import ./turn { Turn }
 import ./units { Kg, Money }
 
@@ -22,6 +23,27 @@ pub fn feed(edit turn: Turn) -> List<FoodStep> {
   claim every deal: Deal {
     booked(deal, turn.report) == booked(deal, old turn.report) or is_in_food_steps(deal, result)
   }
+
+  // No seed is eaten, and no meal is unmet, while money that was raised in a way that's ranked
+  // ahead of that could buy a kilogram.
+  claim before Turn.eat_seed(now) {
+    now.home.food_fallbacks.find(:eat_seed) is some(rank)
+      and not buys_a_kg(now, meal_money(now, old turn, rank))
+  }
+
+  claim turn.report.hunger.unmet == 0
+    or not buys_a_kg(turn, meal_money(turn, old turn, turn.home.food_fallbacks.size))
+
+  // Until `spend_cash` comes up, meals take no more than was raised in the ways that have come up.
+  claim every count: Int {
+    ranking = turn.home.food_fallbacks
+    has_come_up(:spend_cash, ranking, count)
+      or bought_in(result, ranking, count) * turn.week.market.grain.buy <= raised(turn, count)
+  }
+
+  // The steps leave out none of the grain that was bought for the meals.
+  claim bought_in(result, turn.home.food_fallbacks, turn.home.food_fallbacks.size)
+    == turn.report.grain.bought - old turn.report.grain.bought
 
   turn.eat_spare_grain()
 

@@ -107,6 +107,13 @@ table choice_for(trade: Trade, amount: Few) -> Choice {
   :repay      | _ => :repay(amount)
 }
 
+table fallback_for(trade: Trade) -> FoodFallback? {
+  :work      => :work_for_wages
+  :sell_goat => :sell_goats
+  :borrow    => :borrow
+  else       => none
+}
+
 fn Model.trade_one(edit self, trade: Trade, setup: Setup) -> Bool {
   match trade {
     :sell_grain => return @raise_once(:sell_grain, setup)
@@ -182,17 +189,21 @@ fn expect_agreement(
   for_food: [FoodFallback],
   for_bills: [BillFallback],
 ) {
-  var model = setup.model(), done = List<Int>()
+  // For each coin that a trade raised, `to_free` has the fallback that frees it for meals.
+  var model = setup.model(), done = List<Int>(), to_free = List<FoodFallback>()
   for (trade, amount) in trades {
+    cash = model.cash
     var count = 0
     while count < amount and model.trade_one(trade, setup) { count += 1 }
     done.push(count)
+    if fallback_for(trade) is some(fallback) { to_free.grow_by(model.cash - cash, fallback) }
   }
 
   var short: Int = setup.food + setup.can_cut, savings = model.cash, food_steps = List<FoodStep>()
   while short > 0 and use_one(edit model.spare) { short -= 1 }
   for fallback in for_food {
     if fallback == :spend_cash { savings = 0 }
+    while to_free.find(fallback) is some(at) and use_one(edit savings) { _ = to_free.remove(at) }
     before = model
     var covered = 0
     while covered < short and model.cover_one(fallback, savings, setup) { covered += 1 }
