@@ -25,13 +25,15 @@ pub data Household {
 }
 
 pub type FoodFallback =
-  // Buys grain with the cash in hand.
+  // Buys grain with any of the cash in hand.
   | spend_cash
-  // Buys grain with the wages of days that would have gone to weeding, or been idle.
+  // Buys grain with the wages of this week's chosen work, and then of days that would have gone to
+  // weeding, or been idle.
   | work_for_wages
-  // Buys grain with what the heaviest goats fetch.
+  // Buys grain with what this week's chosen sales of goats raised, and then by selling the
+  // heaviest.
   | sell_goats
-  // Buys grain with a loan.
+  // Buys grain with this week's chosen loans, and then by borrowing more.
   | borrow
   // Takes up to the week's `kin_grain`.
   | ask_kin

@@ -3,13 +3,57 @@
 import ./bills { raise }
 import ./deals { Deal, booked, finds_food, is_in_food_steps }
 import ./household { BillFallback, FoodFallback }
-import ./purse { bought_in, buys_a_kg, has_come_up, meal_money, raised }
+import ./purse { bought_in, buys_a_kg, has_come_up, meal_money, is_moved_only_by, raised }
 import ./turn { Turn }
 import ./units { Kg, Money }
 
 // A fallback that was used, and how much of the shortfall it covered. That's 0 if all that it could
 // raise was less than a kilogram's price.
 pub data FoodStep { fallback: FoodFallback, covered: Kg }
+
+// The cash that's kept back from the meals.
+type Savings {
+  cash: Money,
+  // What the week's choices raised, of each kind whose fallback hasn't yet come up.
+  wages: Money,
+  goat_sales: Money,
+  borrowed: Money,
+}
+
+// No fallback has been used before the meals, so all that's in the books was chosen.
+fn Savings.at_mealtime(turn: Turn) -> Savings {
+  book = turn.report.cash
+  Savings {
+    cash: turn.home.cash,
+    wages: book.wages,
+    goat_sales: book.goat_sales,
+    borrowed: book.borrowed,
+  }
+}
+
+fn Savings.free_for(edit self, fallback: FoodFallback) {
+  due = match fallback {
+    :spend_cash => @cash
+    :work_for_wages => replace(edit @wages, 0)
+    :sell_goats => replace(edit @goat_sales, 0)
+    :borrow => replace(edit @borrowed, 0)
+    :ask_kin | :eat_less | :eat_seed => 0
+  }
+
+  // Other choices may have spent some of it.
+  @cash -= min(due, @cash)
+}
+
+// These are the savings once the first `count` fallbacks have come up.
+spec fn Savings.are_left_after(self, mealtime: Turn, count: Int) -> Bool {
+  ranking = mealtime.home.food_fallbacks
+  book = mealtime.report.cash
+  kept = max(mealtime.home.cash - raised(mealtime, count), 0)
+  @cash == (if has_come_up(:spend_cash, ranking, count) { 0 } else { kept })
+    and @wages == (if has_come_up(:work_for_wages, ranking, count) { 0 } else { book.wages })
+    and @goat_sales == (if has_come_up(:sell_goats, ranking, count) { 0 } else { book.goat_sales })
+    and @borrowed == (if has_come_up(:borrow, ranking, count) { 0 } else { book.borrowed })
+}
 
 pub fn feed(edit turn: Turn) -> List<FoodStep> {
   proved require turn.home.store.has_its_seed()
@@ -47,25 +91,42 @@ pub fn feed(edit turn: Turn) -> List<FoodStep> {
 
   turn.eat_spare_grain()
 
-  // The cash in hand is kept back until `spend_cash` comes up. What other fallbacks raise isn't.
-  var savings = turn.home.cash, steps = List<FoodStep>()
+  spec ranking = turn.home.food_fallbacks
+  var savings = Savings.at_mealtime(turn), steps = List<FoodStep>()
   for rank, fallback in copy turn.home.food_fallbacks {
-    invariant savings == 0
-      or every at in 0..rank { turn.home.food_fallbacks[at] is not :spend_cash }
     invariant not turn.is_short() or turn.has_tried(rank)
     invariant turn.report.seed_eaten == 0 or turn.is_down_to_seed(old turn.report.days.weeding)
     invariant every deal: Deal {
       booked(deal, turn.report) == booked(deal, old turn.report) or is_in_food_steps(deal, steps)
     }
 
+    invariant savings.are_left_after(old turn, rank) and savings.cash <= turn.home.cash
+    invariant is_moved_only_by(turn.report.cash, old turn.report.cash, ranking, rank)
+    invariant not turn.is_short() or not buys_a_kg(turn, turn.home.cash - savings.cash)
+    invariant every count: Int {
+      if count >= rank {
+        bought_in(steps, ranking, count) == turn.report.grain.bought - old turn.report.grain.bought
+      }
+    }
+
+    invariant every count: Int {
+      count >= rank
+        or has_come_up(:spend_cash, ranking, count)
+        or bought_in(steps, ranking, count) * turn.week.market.grain.buy <= raised(turn, count)
+    }
+
     shortfall = turn.shortfall()
     if shortfall == 0 { break }
 
+    prove has_come_up(:spend_cash, ranking, rank)
+      or bought_in(steps, ranking, rank) * turn.week.market.grain.buy <= raised(turn, rank)
     cash = turn.home.cash
-    if fallback is :spend_cash { savings = 0 }
-    fall_back(edit turn, fallback, savings)
+    savings.free_for(fallback)
+    fall_back(edit turn, fallback, savings.cash)
 
     covered = shortfall - turn.shortfall()
+    prove covered == 0
+      or not (finds_food(:buy_grain, fallback) and has_come_up(fallback, ranking, rank))
     if covered > 0 or turn.home.cash > cash { steps.push(FoodStep { fallback, covered }) }
   }
 
@@ -76,7 +137,7 @@ pub fn feed(edit turn: Turn) -> List<FoodStep> {
 fn fall_back(edit turn: Turn, fallback: FoodFallback, savings: Money) {
   proved require fallback is not :eat_seed
     or (turn.home.food_fallbacks.find(:eat_seed) is some(rank) and turn.has_tried(rank))
-  proved require turn.has_tried(0)
+  proved require turn.has_tried(0) and savings <= turn.home.cash
   claim turn.carries_on(old turn)
   claim turn.has_tried(0) and turn.regains_nothing(old turn)
   claim fallback is :eat_seed or turn.report.seed_eaten == old turn.report.seed_eaten
@@ -94,6 +155,21 @@ fn fall_back(edit turn: Turn, fallback: FoodFallback, savings: Money) {
         and (other == fallback or (old turn).has_exhausted(other)) {
       turn.has_exhausted(other)
     }
+  }
+
+  // It buys all the meals that it can without the savings, and no other grain.
+  claim savings <= turn.home.cash
+  claim is_moved_only_by(turn.report.cash, old turn.report.cash, [fallback], 1)
+  claim if finds_food(:buy_grain, fallback) {
+    turn.report.grain.bought + turn.shortfall() == old (turn.report.grain.bought + turn.shortfall())
+      and not (turn.is_short() and buys_a_kg(turn, turn.home.cash - savings))
+  } else {
+    turn.home.cash == old turn.home.cash
+  }
+
+  // So one that's ranked twice buys nothing the second time.
+  claim if old (turn.has_exhausted(fallback) and not buys_a_kg(turn, turn.home.cash - savings)) {
+    turn.report.grain.bought == old turn.report.grain.bought
   }
 
   match fallback {

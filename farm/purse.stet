@@ -5,6 +5,7 @@
 import ./deals { finds_food }
 import ./household { FoodFallback }
 import ./meals { FoodStep }
+import ./report { CashBook }
 import ./turn { Turn }
 
 pub spec fn has_come_up(fallback: FoodFallback, ranking: [FoodFallback], count: Int) -> Bool {
@@ -38,4 +39,24 @@ pub spec fn bought_in(steps: [FoodStep], ranking: [FoodFallback], count: Int) ->
       finds_food(:buy_grain, step.fallback) and has_come_up(step.fallback, ranking, count)
     if is_counted { step.covered } else { 0 }
   })
+}
+
+// Since `earlier`, cash has gone only on grain, and has come only in the ways that have come up.
+pub spec fn is_moved_only_by(
+  cash: CashBook,
+  earlier: CashBook,
+  ranking: [FoodFallback],
+  count: Int,
+) -> Bool {
+  cash == CashBook {
+    ..earlier,
+    grain_purchases: cash.grain_purchases,
+    wages: if has_come_up(:work_for_wages, ranking, count) { cash.wages } else { earlier.wages },
+    goat_sales: if has_come_up(:sell_goats, ranking, count) {
+      cash.goat_sales
+    } else {
+      earlier.goat_sales
+    },
+    borrowed: if has_come_up(:borrow, ranking, count) { cash.borrowed } else { earlier.borrowed },
+  }
 }

@@ -329,7 +329,8 @@ pub spec fn Turn.has_balanced_fields(self) -> Bool {
   fields_balance(@opening_fields, @home.fields, @report)
 }
 
-// The fallback can't cover one more kilogram of this week's meals.
+// There's none of the fallback left, or it can't buy another kilogram. This doesn't count money
+// that its kind has already raised, which meals.feed has claims for.
 pub spec fn Turn.has_exhausted(self, fallback: FoodFallback) -> Bool {
   market = @week.market
   is_sold_out = @report.grain.bought >= market.grain_on_sale
