@@ -94,6 +94,7 @@ pub fn feed(edit turn: Turn) -> List<FoodStep> {
   spec ranking = turn.home.food_fallbacks
   var savings = Savings.at_mealtime(turn), steps = List<FoodStep>()
   for rank, fallback in copy turn.home.food_fallbacks {
+    invariant turn.carries_on(old turn)
     invariant not turn.is_short() or turn.has_tried(rank)
     invariant turn.report.seed_eaten == 0 or turn.is_down_to_seed(old turn.report.days.weeding)
     invariant every deal: Deal {
@@ -118,13 +119,21 @@ pub fn feed(edit turn: Turn) -> List<FoodStep> {
     shortfall = turn.shortfall()
     if shortfall == 0 { break }
 
+    // What the steps have bought so far was paid for without the savings.
+    prove has_come_up(:spend_cash, ranking, rank)
+      or turn.home.cash - savings.cash == meal_money(turn, old turn, rank)
+    prove bought_in(steps, ranking, rank) * turn.week.market.grain.buy
+      == turn.report.cash.grain_purchases - old turn.report.cash.grain_purchases
     prove has_come_up(:spend_cash, ranking, rank)
       or bought_in(steps, ranking, rank) * turn.week.market.grain.buy <= raised(turn, rank)
+
     cash = turn.home.cash
     savings.free_for(fallback)
     fall_back(edit turn, fallback, savings.cash)
 
     covered = shortfall - turn.shortfall()
+
+    // A fallback that has come up before buys nothing more.
     prove covered == 0
       or not (finds_food(:buy_grain, fallback) and has_come_up(fallback, ranking, rank))
     if covered > 0 or turn.home.cash > cash { steps.push(FoodStep { fallback, covered }) }
