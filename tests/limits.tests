@@ -91,6 +91,16 @@ test "the largest household can sell everything at the highest prices" {
   expect advance(outcome.household, largest_week()) fails :too_large
 }
 
+test "the largest sale of goats can buy the dearest meals" {
+  home = Household { ..largest_household(), food_fallbacks: [:sell_goats] }
+  week = Week {
+    ..largest_week(),
+    choices: [:work_for_wages(1000), :sell_grain(everything), :sell_goats(everything)],
+  }
+
+  expect advance(home, week).report.grain.bought == million
+}
+
 test "the oldest grain can spoil at the highest rate" {
   var home = largest_household()
   home.store.loss_rise = whole
