@@ -69,6 +69,12 @@ Both replay from `start`, so they don't know of any change that the game made to
 6. The days that are still free weed the fields.
 7. Crops and goats grow. Weeds that were left take part of the harvest.
 
+## Which cash buys meals
+
+The cash in hand is kept back until `spend_cash` comes up in the food ranking, with one exception. When `work_for_wages`, `sell_goats` or `borrow` first comes up, it frees what this week's choices of the same kind raised. Other choices count as paid from other cash first, so it frees all of that, or all that's still kept back if that's less. It then works, sells or borrows only for what the free money doesn't cover. What a sale of grain raised, and anything from an earlier week, waits for `spend_cash`.
+
+Free money that's left over can be added to by a later fallback. Meals count in the step of the fallback that bought them, and one that raises nothing new and covers nothing has no step.
+
 ## What's proved
 
 These hold for every call of `advance` that returns.
@@ -78,7 +84,9 @@ These hold for every call of `advance` that returns.
 - **Workdays.** Each of the family's days is booked exactly once, and none is too weak to work after a week of full meals. Wages are paid only for days that are booked to wages, and weeding clears only as many days of weeds as are booked to it. Sowing and harvesting take exactly the days that each field's kilograms need. No day is idle while weeds take a crop, or a crop that was ripe waits.
 - **Seed.** It's eaten only if that's ranked, the spare grain is gone, and each fallback ahead of it is exhausted at that moment. Otherwise it leaves the reserve only by being sown, by spoiling when there's no other grain, or by the player's setting a new reserve. A new reserve is what the player asked for, or else the whole store, and it's kept in the same way from that choice on.
 - **Hunger.** Each kilogram of the week's meals is reported as eaten, cut or unmet. None is unmet while there's spare grain, or a ranked fallback that isn't exhausted.
-- **Rankings.** The ranking that those two rules go by is the last that the player gave. Both rankings are kept for the next week.
+- **The week's own money.** No seed is eaten while this week's wages, sales of goats or loans, of a kind that's ranked ahead of it, are still in hand and could buy a kilogram. No meal is unmet while those of any ranked kind could. Money that's raised after the meals, for a bill, doesn't count.
+- **Savings.** The food steps account for all the grain that the fallbacks bought. At each point in the ranking before `spend_cash`, the steps of the fallbacks so far have cost no more than the week raised in those ways.
+- **Rankings.** The ranking that those four rules go by is the last that the player gave. Both rankings are kept for the next week.
 - **Last resorts.** A family that ate seed ends the week with no spare grain, and nothing usable of what was ranked ahead of it. One with unmet meals has nothing usable of any ranked fallback. Days that went to weeding count as usable unless the player chose that, and so does cash that went to bills. Days that went to a harvest don't. For cash, this counts only what the week began with, since a goat sold later may leave change.
 - **Choices.** None is carried further than the player asked, and sowing, weeding and harvesting go to the field that's named. One of which nothing was done changes nothing, unless it sets an empty reserve or ranking.
 - **No hidden deals.** What the books show as sold, bought, given, earned, borrowed or repaid is exactly what was done of the player's choices, unless a fallback that makes that kind of deal is reported.
@@ -89,8 +97,8 @@ These hold for every call of `advance` that returns.
 
 **Only tested, against plain models:**
 - Later costs and comparisons. Nothing about them is proved. Their model has its own sums, but plays its weeks with `advance`.
-- That each choice is carried as far as it can be, and that a fallback stops once it has raised enough.
-- The order in which the fallbacks and the fields are taken, how bills are raised, which goats are sold, and the amounts in the steps that are reported.
+- That each choice is carried as far as it can be, and that a fallback raises no more once the free money is enough.
+- The order in which the fallbacks and the fields are taken, how bills are raised, which goats are sold, and the amount in each step that's reported.
 - That a fallback which isn't ranked is never used. Only for the seed is that proved.
 - How weeds grow and what they take, when a crop ripens, and the rate of interest.
 
