@@ -1,7 +1,7 @@
 # Notes
 
 ## Open questions
-- **Should the order of the week's choices affect what a fallback frees?** It doesn't, since spending counts against other cash first, even cash that came in later. So if the player spends all the wages and then sells grain, `work_for_wages` frees that sale's coins, up to the wages. A loan that's taken and repaid in one week lets `borrow` free savings in the same way.
+- **Should a creditor leave the grain, if a goat has to be sold anyway?** It doesn't, as the ticket's fifth case requires. All the spare grain goes first, even when the goat alone would have covered the due, so the family may start the next week with coins and no food.
 
 ## Rules that must always hold
 1. **Grain.** Every kilogram of grain is stored, eaten, sown, sold, given or lost. In a field, it stands, is harvested, or is reported as lost.
@@ -12,6 +12,9 @@
 6. **Hindsight.** A choice is blamed only for what would have gone differently without it.
 7. **The week's own money.** No seed is eaten while money that this week's choices raised, of a kind that's ranked ahead of the seed, is still in hand at mealtime and could buy a kilogram. No meal is unmet while such money of any ranked kind could.
 8. **Savings.** Until `spend_cash` comes up, meals take no more cash than was raised this week, by choice or by fallback, in the ways that have come up so far.
+9. **Dues.** Every coin of a due and its fees is either paid or still owed.
+10. **Deadlines.** Unless the player chooses to pay it, nothing is paid, sold, earned or borrowed for a due before its deadline, or while it's put off.
+11. **Forced sales.** A creditor forces a sale only for a pressing due, and only once the ranked fallbacks have failed to cover it.
 
 ## Other rules
 - The oldest grain is used first. Grain that's bought counts as fresh.
@@ -24,10 +27,16 @@
 - A fallback is exhausted when none of it is left, counting the money that it frees, or it can't buy another kilogram this week.
 - A fallback is used even if all of it won't buy a kilogram. If it raised new money, its step covers 0 kg.
 - Meals come before bills, even when the player borrowed with a bill in mind. Change from paying a bill buys no meals that week.
-- An unpaid bill waits, at no cost.
-- Selling grain for a bill may take all but the seed, including what next week's meals would have needed.
+- The order of the week's choices doesn't affect what a fallback frees.
+- An unpaid plain bill waits, at no cost. A due that's still owed grows by its whole late fee in each week after its deadline's, even if it's put off, or only a coin is left.
+- A due of 0 coins is listed in its week, and then dropped. It never gets a fee.
+- A payment that the player chooses comes before the meals, and takes only the cash in hand. No fallback raises money for it.
+- Putting off a due doesn't set cash aside for it. That cash can go to other dues and to plain bills.
+- The limit on dues applies to the household that's passed in, before the week's fees and new dues.
+- Selling grain for a bill or a due, even by force, may take all but the seed, including what next week's meals would have needed.
 - Interest is rounded up. A loan is repaid only when the player chooses.
 - Meals that are cut weaken the family as much as meals that are unmet, for one week. Nobody dies.
-- `later_costs` fails with `TooLarge` if the household would have passed a limit without one of the choices.
+- `later_costs` and `due_costs` fail with `TooLarge` if the household would have passed a limit without one of the choices or dues.
+- Replaying without a due keeps the choices that name its label, so they act on any others that share it.
 - `compare` values both plans at the prices of the one that was played.
 - The heaviest goats are sold first, and of equals, the last listed. The rest keep their order. Only goats at their adult weight breed, and one that wastes below its birth weight dies.
