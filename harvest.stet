@@ -194,6 +194,7 @@ export fn advance(household: Household, week: Week) -> Outcome fails Problem {
   harvest_fields(edit turn)
   food_steps = feed(edit turn)
   bill_steps = settle_bills(edit turn)
+  turn.close_accounts()
   weed_fields(edit turn)
 
   prove turn.report.days.idle == 0
@@ -355,6 +356,8 @@ spec fn is_within_limits(household: Household) -> Bool {
     and household.fields.all(field => field.weeds() <= 1_000_000_000)
     and household.herd.goats.size <= 1_000_000
     and max(household.cash, household.unpaid_bills) <= 1_000_000_000_000_000_000
+    and household.dues.sum(due => due.owed) <= 1_000_000_000_000_000_000
+    and household.dues.all(due => due.weeks_to_deadline - 1 >= Int.min_value())
 }
 
 fn find_problem(household: Household, week: Week) -> Problem? {
@@ -383,4 +386,6 @@ fn is_too_large(household: Household) -> Bool {
     or household.herd.goats.size > max_goats
     or household.cash > max_money
     or household.unpaid_bills > max_money
+    or household.dues.sum(due => i128(due.owed)) > max_money
+    or household.dues.any(due => due.weeks_to_deadline == Int.min_value())
 }

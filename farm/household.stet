@@ -1,5 +1,6 @@
 // What a household carries from one week to the next.
 
+import ./dues { OpenDue }
 import ./field { Field }
 import ./herd { Herd }
 import ./store { Store }
@@ -15,6 +16,8 @@ pub data Household {
   debt: Sum = 0,
   // Bills and interest that couldn't be paid. They're due again next week.
   unpaid_bills: Money = 0,
+  // The dues that are still owed, in order of arrival.
+  dues: List<OpenDue> = [],
   // The share of the coming week's workdays that's lost to last week's hunger.
   weakness: Share = 0,
   // What the family does when spare grain won't cover its meals, first resort first. It never uses

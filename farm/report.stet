@@ -1,5 +1,6 @@
 // The books of one week.
 
+import ./dues { DueLine }
 import ./field { CropLoss }
 import ./units { Count, Days, Kg, Money }
 import ./week { Week }
@@ -16,6 +17,8 @@ pub data Report {
   interest: Money = 0,
   // What each field's crop lost before it could reach the store.
   crop_losses: List<CropLoss> = [],
+  // The week's dues, old and new, in order of arrival.
+  dues: List<DueLine> = [],
 }
 
 // The books show no more than the week had to offer, and at its prices.

@@ -2,6 +2,7 @@
 // the books what it did. An action does as much as it can of what's wanted, and returns how much.
 
 import ./deals { has_no_deals_since }
+import ./dues { Account, carry_over, open_accounts }
 import ./field { Field }
 import ./field_books { book_since, fields_balance, is_worked_from, one_book_changes }
 import ./household { BillFallback, FoodFallback, Household }
@@ -14,6 +15,8 @@ pub type Turn {
   pub readonly week: read Week,
   pub readonly home: Household,
   pub readonly report: Report,
+  // The week's dues. Those in `home` and `report` aren't up to date until `close_accounts`.
+  pub readonly accounts: List<Account>,
   pub readonly opening_fields: ProofOnly<List<Field>>,
 }
   // A fallback is judged to be exhausted by the books, so they mustn't overstate what it gave.
@@ -37,12 +40,13 @@ pub type Turn {
   claim every pub method except [sow, grow] { @sows_nothing(old self) }
   claim every pub method except [sow, weed, harvest, grow] { @home.fields == old @home.fields }
 
-// Opens the week's books. Its bill falls due, and last week's hunger takes its workdays.
+// Opens the week's books. Its bill and dues arrive, and last week's hunger takes its workdays.
 pub fn Turn.new(take home: Household, week: Week) -> Turn {
   home.unpaid_bills += week.bill
   too_weak = week.family.workdays * home.weakness / whole
   days = DayBook { too_weak, idle: week.family.workdays - too_weak }
-  Turn { week, opening_fields: proof_only(home.fields), home, report: Report { days } }
+  accounts = open_accounts(home.dues, week.dues)
+  Turn { week, opening_fields: proof_only(home.fields), home, report: Report { days }, accounts }
 }
 
 // Grain
@@ -255,6 +259,11 @@ pub fn Turn.rank_food_fallbacks(edit self, ranking: [FoodFallback]) -> Count {
 }
 
 // The end of the week
+
+pub fn Turn.close_accounts(edit self) {
+  @report.dues = @accounts.map(account => account.line())
+  @home.dues = carry_over(@accounts)
+}
 
 pub fn Turn.grow(edit self) {
   claim @regains_nothing(old self) and @keeps_meals(old self)

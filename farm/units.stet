@@ -19,7 +19,7 @@ pub type Workdays = Int where 0 <= it <= 1000
 // Coins for one kilogram or one workday.
 pub type Price = Int where 1 <= it <= 1_000_000_000
 
-// Coins in one bill or one loan.
+// Coins in one bill, due, late fee or loan.
 pub type Sum = Int where 0 <= it <= 1_000_000_000_000
 
 pub const whole = 10_000

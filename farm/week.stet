@@ -1,5 +1,6 @@
 // What the game supplies for each week.
 
+import ./dues { Due }
 import ./herd { Gain, HeadCount }
 import ./household { BillFallback, FoodFallback }
 import ./units { Count, Days, Kg, Load, Money, Price, Share, Sum, Workdays, whole }
@@ -8,8 +9,10 @@ pub data Week {
   family: Family,
   market: Market,
   season: Season = Season {},
-  // What falls due this week, such as school fees, rent or medicine.
+  // The week's plain bill, such as for salt or soap. What isn't paid of it waits, at no cost.
   bill: Sum = 0,
+  // The bills with a deadline that arrive this week, such as school fees.
+  dues: List<Due> = [],
   // The most grain that relatives would give this week, if they were asked.
   kin_grain: Load = 0,
   // These are carried out in order, each as far as it can be.

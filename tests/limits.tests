@@ -1,6 +1,7 @@
 // Whatever the caller's types allow is played or refused, and never overflows.
 
 import ../harvest { advance }
+import ../farm/dues { Due, OpenDue }
 import ../farm/field { Crop, Field, Plot }
 import ../farm/herd { Breed, Goat, Herd }
 import ../farm/hindsight { compare }
@@ -8,6 +9,7 @@ import ../farm/household { BillFallback, FoodFallback, Household }
 import ../farm/store { Lot, Store }
 import ../farm/units { whole }
 import ../farm/week { Family, Market, Prices, Season, Week }
+import ./village { home_with, week_with }
 
 const million = 1_000_000
 const billion = 1_000_000_000
@@ -121,7 +123,29 @@ test "bills that are too large to add to are refused" {
   expect advance(home, largest_week()) fails :too_large
 }
 
-type Excess = grain | age | weeds | goats | cash | bills
+const largest_due = OpenDue {
+  label: everything,
+  owed: billion * billion,
+  weeks_to_deadline: -everything,
+  late_fee: million * million,
+  patience: everything,
+}
+
+test "the largest dues can be added to, and the furthest deadlines counted" {
+  home = Household { ..home_with(0), dues: [largest_due] }
+  distant = Due {
+    label: 2,
+    amount: million * million,
+    weeks_to_deadline: everything,
+    patience: everything,
+  }
+
+  next = advance(home, Week { ..week_with([]), dues: [distant] }).household
+  expect next.dues.sum(due => due.owed) == billion * billion + 2 * million * million
+  expect advance(next, week_with([])) fails :too_large
+}
+
+type Excess = grain | age | weeds | goats | cash | bills | dues | lateness
 
 test "a household that's one over any limit is refused" {
   var home = largest_household()
@@ -132,6 +156,8 @@ test "a household that's one over any limit is refused" {
     :goats => home.herd.goats.push(Goat { grams: 1000 })
     :cash => home.cash += 1
     :bills => home.unpaid_bills += 1
+    :dues => home.dues = [largest_due, OpenDue { label: 2, owed: 1, weeks_to_deadline: 9 }]
+    :lateness => home.dues = [OpenDue { ..largest_due, weeks_to_deadline: Int.min_value() }]
   }
 
   expect advance(home, largest_week()) fails :too_large

@@ -55,6 +55,7 @@ fn week(number: i64) -> Week {
         market: market(number),
         season: season(number),
         bill: if is_fees_week { FEES } else { 100 },
+        dues: vec![],
         kin_grain: 2,
         choices: match number {
             0 => vec![Choice::ReserveSeed(40), Choice::GiveGrain(50)],

@@ -1,0 +1,84 @@
+// Bills with a deadline, and their accounts for one week.
+
+import ./units { Count, Money, Sum }
+
+// The game's own number for a kind of due, such as school fees. Several dues may share one.
+pub type Label = Int
+
+// A due, as a week brings it.
+pub data Due {
+  label: Label,
+  amount: Sum,
+  // 0 means this week.
+  weeks_to_deadline: Count = 0,
+  // What it grows by in each week after the deadline's, while any of it is owed.
+  late_fee: Sum = 0,
+  // The weeks after the deadline until it's pressing, and its creditor can force a sale. With
+  // none, it's never pressing.
+  patience: Count? = none,
+}
+
+// A due, as a household carries it.
+pub data OpenDue {
+  label: Label,
+  // What's left of its amount, and of its fees so far.
+  owed: Money,
+  // Counted from the next week to be played. It's negative once the deadline has passed.
+  weeks_to_deadline: Int = 0,
+  late_fee: Sum = 0,
+  // Counted from the deadline, as in a Due.
+  patience: Count? = none,
+}
+
+// What happened to one due in one week.
+pub data DueLine {
+  label: Label,
+  // The late fee that was added at the start of the week.
+  fee: Money,
+  paid: Money,
+  // What's still owed.
+  left: Money,
+}
+
+// A due during a week.
+pub data Account {
+  // As it stood before the week's fee.
+  due: OpenDue,
+  fee: Money,
+  paid: Money = 0,
+  left: Money,
+}
+
+// Opens the week's accounts, in order of arrival, and charges the late fees.
+pub fn open_accounts(carried: [OpenDue], brought: [Due]) -> List<Account> {
+  carried.map(due => Account.open(due)) + brought.map(due => Account.open(due.on_arrival()))
+}
+
+fn Due.on_arrival(self) -> OpenDue {
+  OpenDue {
+    label: @label,
+    owed: @amount,
+    weeks_to_deadline: @weeks_to_deadline,
+    late_fee: @late_fee,
+    patience: @patience,
+  }
+}
+
+fn Account.open(due: OpenDue) -> Account {
+  is_late = due.weeks_to_deadline < 0 and due.owed > 0
+  fee = if is_late { due.late_fee } else { 0 }
+  Account { due, fee, left: due.owed + fee }
+}
+
+pub fn Account.line(self) -> DueLine {
+  DueLine { label: @due.label, fee: @fee, paid: @paid, left: @left }
+}
+
+// The dues that the household takes into the next week.
+pub fn carry_over(accounts: [Account]) -> List<OpenDue> {
+  accounts.filter(account => account.left > 0).map(account => OpenDue {
+    ..account.due,
+    owed: account.left,
+    weeks_to_deadline: account.due.weeks_to_deadline - 1,
+  })
+}
