@@ -1,6 +1,7 @@
-// Pays what's due, from cash and then by the family's fallbacks.
+// Pays the dues and the plain bills, from cash and then by the family's fallbacks.
 
 import ./deals { Deal, booked, is_in_bill_steps, raises_money }
+import ./dues { owed_on }
 import ./household { BillFallback }
 import ./turn { Turn }
 import ./units { Money }
@@ -15,6 +16,7 @@ pub fn settle_bills(edit turn: Turn) -> List<BillStep> {
     booked(deal, turn.report) == booked(deal, old turn.report) or is_in_bill_steps(deal, result)
   }
 
+  demanded = owed_on(turn.accounts, :payable) + turn.home.unpaid_bills
   var steps = List<BillStep>()
   for fallback in copy turn.home.bill_fallbacks {
     invariant every deal: Deal {
@@ -22,17 +24,21 @@ pub fn settle_bills(edit turn: Turn) -> List<BillStep> {
     }
 
     cash = turn.home.cash
-    if cash >= turn.home.unpaid_bills { break }
+    if cash >= demanded { break }
 
-    raise(edit turn, fallback, turn.home.unpaid_bills - cash)
+    raise(edit turn, fallback, as_target(demanded - cash))
     if turn.home.cash > cash {
       steps.push(BillStep { fallback, raised: turn.home.cash - cash })
     }
   }
 
+  _ = turn.pay_dues(:payable, turn.home.cash)
   turn.pay_bills()
   steps
 }
+
+// No family can raise as much as fits in 64 bits, so any larger sum takes the same: all it has.
+fn as_target(lacking: i128) -> Money { Int(min(lacking, Int.max_value())) }
 
 // Gives up the fewest kilograms, days or goats that raise `target`, or else all that it can.
 pub fn raise(edit turn: Turn, source: BillFallback, target: Money) {

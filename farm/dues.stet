@@ -70,6 +70,44 @@ fn Account.open(due: OpenDue) -> Account {
   Account { due, fee, left: due.owed + fee }
 }
 
+pub fn Account.is_pressing(self) -> Bool {
+  @due.patience is some(weeks) and @due.weeks_to_deadline <= -weeks
+}
+
+// Some of the week's dues.
+pub type Group =
+  // Those that are paid with the week's bills.
+  | payable
+
+pub fn Account.is_in(self, group: Group) -> Bool {
+  match group {
+    :payable => @due.weeks_to_deadline <= 0
+  }
+}
+
+// A week may bring any number of dues, so their total needn't fit in 64 bits.
+pub fn owed_on(accounts: [Account], group: Group) -> i128 {
+  accounts.sum(account => if account.is_in(group) { i128(account.left) } else { 0 })
+}
+
+// Pays up to `budget` toward a group, and returns how much that was. Pressing dues go first, then
+// the earliest deadline, and then the first to arrive.
+pub fn pay_toward(edit accounts: List<Account>, group: Group, budget: Money) -> Money {
+  var queue = List.filled_by(accounts.size, at => at)
+  queue.retain(at => accounts[at].is_in(group))
+  queue.sort_by(at => (not accounts[at].is_pressing(), accounts[at].due.weeks_to_deadline))
+
+  var paid = 0
+  for at in queue {
+    amount = min(accounts[at].left, budget - paid)
+    accounts[at].left -= amount
+    accounts[at].paid += amount
+    paid += amount
+  }
+
+  paid
+}
+
 pub fn Account.line(self) -> DueLine {
   DueLine { label: @due.label, fee: @fee, paid: @paid, left: @left }
 }

@@ -60,7 +60,10 @@ pub data CashBook {
   grain_purchases: Money = 0,
   goat_purchases: Money = 0,
   repaid: Money = 0,
+  // Plain bills and interest.
   bills_paid: Money = 0,
+  // Dues and their fees, whether paid by choice or with the bills.
+  dues_paid: Money = 0,
 }
 
 pub spec fn CashBook.net(self) -> Int {
@@ -68,7 +71,7 @@ pub spec fn CashBook.net(self) -> Int {
     + @grain_sales
     + @goat_sales
     + @borrowed
-    - (@grain_purchases + @goat_purchases + @repaid + @bills_paid)
+    - (@grain_purchases + @goat_purchases + @repaid + @bills_paid + @dues_paid)
 }
 
 // Where the family's workdays went.

@@ -2,7 +2,7 @@
 // the books what it did. An action does as much as it can of what's wanted, and returns how much.
 
 import ./deals { has_no_deals_since }
-import ./dues { Account, carry_over, open_accounts }
+import ./dues { Account, Group, carry_over, open_accounts, pay_toward }
 import ./field { Field }
 import ./field_books { book_since, fields_balance, is_worked_from, one_book_changes }
 import ./household { BillFallback, FoodFallback, Household }
@@ -173,7 +173,7 @@ pub fn Turn.buy_goats(edit self, wanted: Count) -> Count {
   count
 }
 
-// Loans and bills
+// Loans, bills and dues
 
 pub fn Turn.charge_interest(edit self) {
   interest = (@home.debt * @week.market.weekly_interest).ceil_div(whole)
@@ -205,6 +205,13 @@ pub fn Turn.pay_bills(edit self) {
   @home.unpaid_bills -= amount
   @home.cash -= amount
   @report.cash.bills_paid += amount
+}
+
+pub fn Turn.pay_dues(edit self, group: Group, wanted: Money) -> Money {
+  amount = pay_toward(edit @accounts, group, min(wanted, @home.cash))
+  @home.cash -= amount
+  @report.cash.dues_paid += amount
+  amount
 }
 
 pub fn Turn.rank_bill_fallbacks(edit self, ranking: [BillFallback]) -> Count {

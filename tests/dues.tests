@@ -1,8 +1,10 @@
 // Bills with a deadline. The tests whose titles have a number are the ticket's cases.
 
 import ../harvest { Outcome, advance }
+import ../farm/bills { BillStep }
 import ../farm/dues { Due, DueLine, OpenDue }
 import ../farm/household { BillFallback, Household }
+import ../farm/report { CashBook }
 import ../farm/units { Money }
 import ../farm/week { Choice, Family, Prices, Week }
 import ./village { home_with, week_with }
@@ -55,4 +57,51 @@ test "dues are listed in order of arrival, and one that owes nothing gets no fee
   ]
 
   expect outcome.household.dues.map(due => due.label) == [7, 1]
+}
+
+fn paid(outcome: Outcome) -> List<Int> { outcome.report.dues.map(line => Int(line.paid)) }
+fn owing(outcome: Outcome) -> Int { outcome.household.dues.sum(due => due.owed) }
+
+test "1: nothing is sold or paid for a due until its deadline" {
+  weeks = [week_of([Due { ..fees, weeks_to_deadline: 2 }]), week_of([]), week_of([])]
+  outcomes = play(family_with(300, [:sell_grain]), weeks)
+  expect outcomes[..2].all(outcome => outcome.report.cash == CashBook {})
+
+  third = outcomes[2]
+  expect third.bill_steps == [BillStep { fallback: :sell_grain, raised: 700 }]
+  expect third.report.grain.sold == 35 and third.household.dues.is_empty()
+  expect third.report.dues == [DueLine { label: 1, fee: 0, paid: 1000, left: 0 }]
+}
+
+test "2: a due takes the cash in hand, and the rest of it grows" {
+  outcomes = play(family_with(300), [week_of([fees]), week_of([]), week_of([])])
+  expect outcomes[0].report.cash == CashBook { dues_paid: 300 }
+  expect outcomes.map(outcome => owing(outcome)) == [700, 750, 800]
+  expect outcomes.all(outcome => outcome.report.grain.sold == 0)
+}
+
+test "4: cash goes to pressing dues, then by deadline, and last to the plain bill" {
+  first = week_of([
+    Due { label: 1, amount: 300, weeks_to_deadline: 1 },
+    Due { label: 2, amount: 300 },
+    Due { label: 3, amount: 300, weeks_to_deadline: 1, patience: 0 },
+  ])
+
+  second = Week { ..week_of([], [:work_for_wages(7)]), bill: 100 }
+  outcome = play(family_with(0), [first, second])[1]
+  expect outcome.report.dues.map(line => line.label) == [1, 2, 3]
+  expect paid(outcome) == [100, 300, 300] and outcome.household.unpaid_bills == 100
+  expect outcome.report.cash == CashBook { wages: 700, dues_paid: 700 }
+}
+
+test "of dues with the same deadline, the first to arrive is paid first" {
+  home = Household { ..family_with(1500), dues: [OpenDue { label: 9, owed: 100 }] }
+  outcome = advance(home, week_of([Due { ..fees, label: 5 }, fees, fees]))
+  expect paid(outcome) == [100, 1000, 400, 0]
+}
+
+test "a fallback raises money for the dues and the plain bill together" {
+  week = Week { ..week_of([Due { label: 1, amount: 30 }]), bill: 10 }
+  expect advance(family_with(0, [:sell_grain]), week).report.cash
+    == CashBook { grain_sales: 40, dues_paid: 30, bills_paid: 10 }
 }
