@@ -1,8 +1,8 @@
 // Advances a farming household week by week. Importing hindsight adds its exports to the crate.
 
-import ./farm/bills { BillStep, settle_bills }
+import ./farm/bills { BillStep, ForcedSale, settle_bills }
 import ./farm/deals {
-  Deal, booked, chosen, has_no_deals_since, is_in_bill_steps, is_in_food_steps, is_made_by,
+  Deal, booked, chosen, forced, has_no_deals_since, is_in_bill_steps, is_in_food_steps, is_made_by,
 }
 import ./farm/field_books { FieldBook, add_up_to, all_reaped, books_since, closing_book, sown_in }
 import ./farm/herd { max_goats }
@@ -25,8 +25,9 @@ pub data Outcome {
   done: List<Count>,
   // What the family did to find its meals, in order.
   food_steps: List<FoodStep>,
-  // What the family did to pay its bills, in order.
+  // What the family did to pay its bills and dues, in order.
   bill_steps: List<BillStep>,
+  forced_sale: ForcedSale,
   report: Report,
 }
 
@@ -62,10 +63,11 @@ export fn advance(household: Household, week: Week) -> Outcome fails Problem {
   }
 
   // Nothing is sold, bought, given, earned, borrowed or repaid behind the player's back. It was
-  // chosen, or else it's the work of a fallback that's reported.
+  // chosen or reported as forced, or else it's the work of a fallback that's reported.
   claim if succeeds {
     every deal: Deal {
-      booked(deal, result.report) == chosen(deal, week.choices, result.done)
+      booked(deal, result.report)
+          == chosen(deal, week.choices, result.done) + forced(deal, result.forced_sale)
         or is_in_food_steps(deal, result.food_steps)
         or is_in_bill_steps(deal, result.bill_steps)
     }
@@ -193,7 +195,7 @@ export fn advance(household: Household, week: Week) -> Outcome fails Problem {
   // Days that the player left go to ripe crops first, then to the fallbacks, and last to the weeds.
   harvest_fields(edit turn)
   food_steps = feed(edit turn)
-  bill_steps = settle_bills(edit turn)
+  (bill_steps, forced_sale) = settle_bills(edit turn)
   turn.close_accounts()
   weed_fields(edit turn)
 
@@ -204,7 +206,15 @@ export fn advance(household: Household, week: Week) -> Outcome fails Problem {
 
   spec worked = turn.home.fields
   turn.grow()
-  outcome = Outcome { household: turn.home, done, food_steps, bill_steps, report: turn.report }
+  outcome = Outcome {
+    household: turn.home,
+    done,
+    food_steps,
+    bill_steps,
+    forced_sale,
+    report: turn.report,
+  }
+
   prove field_books(household, week, outcome) == books_since(household.fields, worked)
   outcome
 }

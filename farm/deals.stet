@@ -1,7 +1,7 @@
 // What a family sells, buys, gives, earns, borrows and repays, and what accounts for it. Only
 // claims use these terms.
 
-import ./bills { BillStep }
+import ./bills { BillStep, ForcedSale }
 import ./household { BillFallback, FoodFallback }
 import ./meals { FoodStep }
 import ./report { Report }
@@ -53,6 +53,15 @@ pub spec fn chosen(deal: Deal, choices: [Choice], done: [Count]) -> Int {
     earlier + amount
   } else {
     earlier
+  }
+}
+
+// How much of the deal creditors forced.
+pub spec fn forced(deal: Deal, sale: ForcedSale) -> Int {
+  match deal {
+    :sell_grain => sale.grain
+    :sell_goats => sale.goats
+    else => 0
   }
 }
 

@@ -78,10 +78,12 @@ pub fn Account.is_pressing(self) -> Bool {
 pub type Group =
   // Those that are paid with the week's bills.
   | payable
+  | pressing
 
 pub fn Account.is_in(self, group: Group) -> Bool {
   match group {
     :payable => @due.weeks_to_deadline <= 0
+    :pressing => @is_pressing()
   }
 }
 

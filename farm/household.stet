@@ -23,7 +23,7 @@ pub data Household {
   // What the family does when spare grain won't cover its meals, first resort first. It never uses
   // a fallback that isn't listed.
   food_fallbacks: List<FoodFallback> = [],
-  // What the family does when cash won't cover its bills, first resort first.
+  // What the family does when cash won't cover its bills and dues, first resort first.
   bill_fallbacks: List<BillFallback> = [],
 }
 

@@ -196,7 +196,7 @@ fn fall_back(edit turn: Turn, fallback: FoodFallback, savings: Money) {
 fn raise_and_buy_meals(edit turn: Turn, source: BillFallback, savings: Money) {
   cost = min(turn.shortfall(), turn.grain_on_sale()) * turn.week.market.grain.buy
   purse = turn.home.cash - savings
-  if cost > purse { raise(edit turn, source, cost - purse) }
+  if cost > purse { _ = raise(edit turn, source, cost - purse) }
   buy_meals(edit turn, savings)
 }
 

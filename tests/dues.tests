@@ -1,13 +1,13 @@
 // Bills with a deadline. The tests whose titles have a number are the ticket's cases.
 
 import ../harvest { Outcome, advance }
-import ../farm/bills { BillStep }
+import ../farm/bills { BillStep, ForcedSale }
 import ../farm/dues { Due, DueLine, OpenDue }
 import ../farm/household { BillFallback, Household }
 import ../farm/report { CashBook }
 import ../farm/units { Money }
 import ../farm/week { Choice, Family, Prices, Week }
-import ./village { home_with, week_with }
+import ./village { herd_of, home_with, week_with }
 
 // It has 80 kg of spare grain.
 fn family_with(cash: Money, bill_fallbacks: [BillFallback] = []) -> Household {
@@ -104,4 +104,38 @@ test "a fallback raises money for the dues and the plain bill together" {
   week = Week { ..week_of([Due { label: 1, amount: 30 }]), bill: 10 }
   expect advance(family_with(0, [:sell_grain]), week).report.cash
     == CashBook { grain_sales: 40, dues_paid: 30, bills_paid: 10 }
+}
+
+test "6: a creditor takes all the spare grain, and leaves the seed" {
+  weeks = [week_of([Due { ..fees, amount: 2000, patience: 0 }]), week_of([])]
+  outcomes = play(family_with(0), weeks)
+  expect outcomes.map(outcome => outcome.forced_sale) == [ForcedSale { grain: 80 }, ForcedSale {}]
+  expect outcomes.map(outcome => owing(outcome)) == [400, 450]
+  expect outcomes[1].report.grain.sold == 0
+  expect outcomes[1].household.store.total() == 20 and outcomes[1].household.store.seed == 20
+}
+
+test "a creditor waits until patience runs out, and then sells only for the pressing due" {
+  first = Week { ..week_of([fees, Due { ..fees, weeks_to_deadline: 1, patience: 1 }]), bill: 500 }
+  outcomes = play(family_with(0), [first, week_of([]), week_of([])])
+  expect outcomes.map(outcome => Int(outcome.forced_sale.grain)) == [0, 0, 53]
+  expect paid(outcomes[2]) == [10, 1050] and outcomes[2].bill_steps.is_empty()
+}
+
+test "the ranked fallbacks come before a forced sale, and what they raise goes to the pressing due" {
+  week = week_of([fees, Due { label: 2, amount: each(1200, 1300), patience: 0 }])
+  outcome = advance(family_with(0, [:work_for_wages]), week)
+  expect outcome.bill_steps == [BillStep { fallback: :work_for_wages, raised: 1200 }]
+  expect outcome.forced_sale == ForcedSale { grain: (week.dues[1].amount - 1200) / 20 }
+  expect owing(outcome) == 1000
+}
+
+test "a creditor leaves the week's meals, and takes the fewest goats" {
+  home = Household { ..family_with(0), herd: herd_of([8000, 20_000, 8000]) }
+  var week = week_of([Due { label: 1, amount: 3000, patience: 0 }])
+  week.family.food = 30
+  outcome = advance(home, week)
+  expect outcome.report.grain.eaten == 30
+  expect outcome.forced_sale == ForcedSale { grain: 50, goats: 1 }
+  expect outcome.report.cash == CashBook { grain_sales: 1000, goat_sales: 2500, dues_paid: 3000 }
 }
