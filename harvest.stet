@@ -272,7 +272,9 @@ fn carry_out(edit turn: Turn, choice: Choice) -> Count {
   // An empty reserve or ranking does replace the old one.
   claim result > 0
     or choice is :reserve_seed(_) | :rank_food_fallbacks(_) | :rank_bill_fallbacks(_)
-    or (turn.home == old turn.home and turn.report == old turn.report)
+    or (turn.home == old turn.home
+      and turn.report == old turn.report
+      and turn.accounts == old turn.accounts)
 
   // Grain is sold or given until there's nothing left but the seed.
   claim if choice is :sell_grain(kg) | :give_grain(kg) {
@@ -319,6 +321,8 @@ fn carry_out(edit turn: Turn, choice: Choice) -> Count {
     :buy_goats(count) => turn.buy_goats(count)
     :borrow(amount) => turn.borrow(amount)
     :repay(amount) => turn.repay(amount)
+    :pay_dues(label, amount) => turn.pay_dues(:labeled(label), amount)
+    :put_off_dues(label) => turn.put_off_dues(label)
     :rank_food_fallbacks(ranking) => turn.rank_food_fallbacks(ranking)
     :rank_bill_fallbacks(ranking) => turn.rank_bill_fallbacks(ranking)
   }

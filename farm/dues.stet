@@ -47,6 +47,7 @@ pub data Account {
   fee: Money,
   paid: Money = 0,
   left: Money,
+  is_put_off: Bool = false,
 }
 
 // Opens the week's accounts, in order of arrival, and charges the late fees.
@@ -79,11 +80,13 @@ pub type Group =
   // Those that are paid with the week's bills.
   | payable
   | pressing
+  | labeled(Label)
 
 pub fn Account.is_in(self, group: Group) -> Bool {
   match group {
-    :payable => @due.weeks_to_deadline <= 0
+    :payable => @due.weeks_to_deadline <= 0 and not @is_put_off
     :pressing => @is_pressing()
+    :labeled(label) => @due.label == label
   }
 }
 
@@ -109,6 +112,21 @@ pub fn pay_toward(edit accounts: List<Account>, group: Group, budget: Money) -> 
 
   paid
 }
+
+// Returns whether any due was put off.
+pub fn put_off(edit accounts: List<Account>, label: Label) -> Bool {
+  var has_put_off = false
+  for edit account in accounts {
+    if account.due.label == label and account.can_be_put_off() {
+      account.is_put_off = true
+      has_put_off = true
+    }
+  }
+
+  has_put_off
+}
+
+fn Account.can_be_put_off(self) -> Bool { @left > 0 and @is_in(:payable) and not @is_pressing() }
 
 pub fn Account.line(self) -> DueLine {
   DueLine { label: @due.label, fee: @fee, paid: @paid, left: @left }

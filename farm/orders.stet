@@ -10,7 +10,8 @@ pub spec fn amount_asked(choice: Choice) -> Int {
     :sell_grain(kg) | :buy_grain(kg) | :give_grain(kg) | :reserve_seed(kg) | :sow(_, kg) => kg
     :work_for_wages(days) | :weed(_, days) | :harvest(_, days) => days
     :sell_goats(count) | :buy_goats(count) => count
-    :borrow(amount) | :repay(amount) => amount
+    :borrow(amount) | :repay(amount) | :pay_dues(_, amount) => amount
+    :put_off_dues(_) => 1
     :rank_food_fallbacks(ranking) => ranking.size
     :rank_bill_fallbacks(ranking) => ranking.size
   }

@@ -2,7 +2,7 @@
 // the books what it did. An action does as much as it can of what's wanted, and returns how much.
 
 import ./deals { has_no_deals_since }
-import ./dues { Account, Group, carry_over, open_accounts, pay_toward }
+import ./dues { Account, Group, Label, carry_over, open_accounts, pay_toward, put_off }
 import ./field { Field }
 import ./field_books { book_since, fields_balance, is_worked_from, one_book_changes }
 import ./household { BillFallback, FoodFallback, Household }
@@ -212,6 +212,10 @@ pub fn Turn.pay_dues(edit self, group: Group, wanted: Money) -> Money {
   @home.cash -= amount
   @report.cash.dues_paid += amount
   amount
+}
+
+pub fn Turn.put_off_dues(edit self, label: Label) -> Count {
+  if put_off(edit @accounts, label) { 1 } else { 0 }
 }
 
 pub fn Turn.rank_bill_fallbacks(edit self, ranking: [BillFallback]) -> Count {

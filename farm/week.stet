@@ -1,6 +1,6 @@
 // What the game supplies for each week.
 
-import ./dues { Due }
+import ./dues { Due, Label }
 import ./herd { Gain, HeadCount }
 import ./household { BillFallback, FoodFallback }
 import ./units { Count, Days, Kg, Load, Money, Price, Share, Sum, Workdays, whole }
@@ -90,6 +90,11 @@ pub type Choice =
   | buy_goats(Count)
   | borrow(Money)
   | repay(Money)
+  // Pays from cash toward the dues with a label, even before their deadlines or if they're put off.
+  | pay_dues(label: Label, amount: Money)
+  // Keeps the dues with a label out of this week's bills, unless they're pressing. What's done is
+  // 1 if that affected any, and else 0.
+  | put_off_dues(Label)
   // Replaces the household's `food_fallbacks`.
   | rank_food_fallbacks(List<FoodFallback>)
   // Replaces the household's `bill_fallbacks`.

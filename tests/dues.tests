@@ -139,3 +139,58 @@ test "a creditor leaves the week's meals, and takes the fewest goats" {
   expect outcome.forced_sale == ForcedSale { grain: 50, goats: 1 }
   expect outcome.report.cash == CashBook { grain_sales: 1000, goat_sales: 2500, dues_paid: 3000 }
 }
+
+fn week_paying_early() -> Week {
+  week_of(
+    [Due { label: 1, amount: 1000, weeks_to_deadline: 5 }],
+    [:pay_dues(1, 400), :pay_dues(9, 400), :put_off_dues(1), :pay_dues(1, 5000)],
+  )
+}
+
+test "3: the player can pay a due before its deadline" {
+  outcome = advance(family_with(1500), week_paying_early())
+  expect outcome.done == [400, 0, 0, 600] and outcome.report.cash == CashBook { dues_paid: 1000 }
+  expect outcome.household.cash == 500 and outcome.household.dues.is_empty()
+}
+
+test "5: a due can be put off until it's pressing" {
+  home = Household { ..family_with(300), herd: herd_of([20_000, 20_000]) }
+  first = week_of([Due { ..fees, amount: 2000, patience: 1 }], [:put_off_dues(1)])
+  outcomes = play(home, [first, Week { ..first, dues: [], bill: 100 }])
+  expect outcomes[0].done == [1] and outcomes[0].household.cash == 300
+
+  second = outcomes[1]
+  expect second.done == [0] and second.bill_steps.is_empty()
+  expect second.forced_sale == ForcedSale { grain: 80, goats: 1 }
+  expect second.report.cash
+    == CashBook { grain_sales: 1600, goat_sales: 2500, dues_paid: 2050, bills_paid: 100 }
+  expect second.household.cash == 2250
+}
+
+// One isn't due yet, one is, and one is pressing.
+const terms: List<Due> = [Due { ..fees, weeks_to_deadline: 1 }, fees, Due { ..fees, patience: 0 }]
+
+test "a chosen payment goes in the same order as any other, and stops when the cash does" {
+  outcome = advance(family_with(2300), week_of(terms, [:put_off_dues(1), :pay_dues(1, 9000)]))
+  expect outcome.done == [1, 2300] and paid(outcome) == [300, 1000, 1000]
+}
+
+test "putting off a label leaves its pressing dues, other labels and the plain bill to be paid" {
+  week = week_of(terms + [Due { ..fees, label: 2 }], [:put_off_dues(1), :put_off_dues(1)])
+  outcome = advance(family_with(2000, [:sell_grain]), Week { ..week, bill: 100 })
+  expect outcome.done == [1, 0] and paid(outcome) == [0, 0, 1000, 1000]
+  expect outcome.report.cash == CashBook { grain_sales: 100, dues_paid: 2000, bills_paid: 100 }
+}
+
+test "a due that has just been paid off can't be put off" {
+  week = week_of([fees], [:pay_dues(1, 1000), :put_off_dues(1)])
+  expect advance(family_with(1000), week).done == [1000, 0]
+}
+
+test "a chosen payment comes before the meals, and takes savings before the week's wages" {
+  home = Household { ..home_with(20, 20, 500), food_fallbacks: [:work_for_wages, :eat_seed] }
+  var week = week_of([Due { label: 1, amount: 2000 }], [:work_for_wages(12), :pay_dues(1, 1400)])
+  week.family.food = 20
+  outcome = advance(home, week)
+  expect outcome.report.grain.bought == 15 and outcome.report.seed_eaten == 5
+}
