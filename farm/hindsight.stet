@@ -1,6 +1,7 @@
-// Finds what earlier choices have cost, by replaying the same weeks without them.
+// Finds what earlier choices and dues have cost, by replaying the same weeks without them.
 
 import ../harvest { Outcome, Problem, advance }
+import ./dues { Due }
 import ./household { Household }
 import ./report { Report }
 import ./week { Choice, Market, Week }
@@ -8,8 +9,9 @@ import ./week { Choice, Market, Week }
 // The difference that playing one way made. Each figure is a total so far, less the same total for
 // the other way, so a negative one means less.
 pub data Effect {
-  // How much poorer the household is, in coins. That counts cash, less debt and unpaid bills, with
-  // grain, standing crops and goats at the latest week's selling prices. It doesn't count hunger.
+  // How much poorer the household is, in coins. That counts cash, less debt, unpaid bills and all
+  // that's owed on dues, with grain, standing crops and goats at the latest week's selling prices.
+  // It doesn't count hunger.
   cost: i128 = 0,
   // Kilograms of meals that were cut or unmet.
   hunger: i128 = 0,
@@ -24,6 +26,8 @@ pub data Effect {
   spent_on_grain: i128 = 0,
   wages: i128 = 0,
   interest: i128 = 0,
+  // The fees that were added to dues, whether or not they've been paid.
+  late_fees: i128 = 0,
 }
 
 pub data LaterCost {
@@ -31,6 +35,14 @@ pub data LaterCost {
   week: Size,
   position: Size,
   choice: Choice,
+  effect: Effect,
+}
+
+pub data DueCost {
+  // The week's position in the list of weeks, and the due's position among those that it brought.
+  week: Size,
+  position: Size,
+  due: Due,
   effect: Effect,
 }
 
@@ -46,6 +58,23 @@ export fn later_costs(start: Household, weeks: [Week]) -> List<LaterCost> fails 
       _ = without[0].choices.remove(position)
       effects = running_effects(weeks[week..], outcomes[week..], play(home, without))
       costs.push(LaterCost { week, position, choice, effect: effects[effects.size - 1] })
+    }
+  }
+
+  costs
+}
+
+// Returns the same for each due that the weeks brought. Those that `start` carries aren't listed.
+export fn due_costs(start: Household, weeks: [Week]) -> List<DueCost> fails Problem {
+  outcomes = play(start, weeks)
+  var costs = List<DueCost>()
+  for week in 0..weeks.size {
+    home = if week == 0 { start } else { outcomes[week - 1].household }
+    for position, due in weeks[week].dues {
+      var without = copy weeks[week..]
+      _ = without[0].dues.remove(position)
+      effects = running_effects(weeks[week..], outcomes[week..], play(home, without))
+      costs.push(DueCost { week, position, due, effect: effects[effects.size - 1] })
     }
   }
 
@@ -94,10 +123,12 @@ fn Effect.add(edit self, report: Report, sign: i128) {
   @spent_on_grain += sign * report.cash.grain_purchases
   @wages += sign * report.cash.wages
   @interest += sign * report.interest
+  @late_fees += sign * report.dues.sum(line => i128(line.fee))
 }
 
 fn worth(home: Household, market: Market) -> i128 {
   grain = i128(home.store.total()) + home.fields.sum(field => field.standing())
   goats = home.herd.goats.sum(goat => goat.value(market.goats.sell))
-  grain * market.grain.sell + goats + home.cash - home.debt - home.unpaid_bills
+  dues = home.dues.sum(due => i128(due.owed))
+  grain * market.grain.sell + goats + home.cash - home.debt - home.unpaid_bills - dues
 }

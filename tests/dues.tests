@@ -3,6 +3,7 @@
 import ../harvest { Outcome, advance }
 import ../farm/bills { BillStep, ForcedSale }
 import ../farm/dues { Due, DueLine, OpenDue }
+import ../farm/hindsight { DueCost, Effect, compare, due_costs, later_costs }
 import ../farm/household { BillFallback, Household }
 import ../farm/report { CashBook }
 import ../farm/units { Money }
@@ -193,4 +194,53 @@ test "a chosen payment comes before the meals, and takes savings before the week
   week.family.food = 20
   outcome = advance(home, week)
   expect outcome.report.grain.bought == 15 and outcome.report.seed_eaten == 5
+}
+
+fn dear_week() -> Week {
+  var week = week_of([])
+  week.market.grain = Prices { buy: 50, sell: 50 }
+  week
+}
+
+test "2: a due costs its amount and its fees, paid or not" {
+  effect = Effect { cost: 1100, late_fees: 100 }
+  expect due_costs(family_with(300), [week_of([fees]), week_of([]), week_of([])])
+    == [DueCost { week: 0, position: 0, due: fees, effect }]
+}
+
+test "a due counts against wealth before its deadline" {
+  week = week_of([Due { ..fees, weeks_to_deadline: 9 }])
+  expect compare(family_with(0), [week], [week_of([])]) == [Effect { cost: 1000 }]
+}
+
+test "3: paying early with idle cash costs nothing" {
+  costs = later_costs(family_with(1500), [week_paying_early()])
+  expect costs.map(later => later.effect) == List.filled(4, Effect {})
+}
+
+test "7: putting off a due until grain is dear is worth its fee" {
+  weeks = [week_of([fees], [:put_off_dues(1)]), dear_week()]
+  start = family_with(0, [:sell_grain])
+  second = play(start, weeks)[1]
+  expect second.report.grain.sold == 21 and paid(second) == [1050]
+  expect later_costs(start, weeks)[0].effect
+    == Effect { cost: -1450, late_fees: 50, grain_sold: -29, earned_from_grain: 50 }
+}
+
+test "8: a due is blamed for the grain that was sold for it, and bought back dear" {
+  start = Household {
+    ..home_with(40, 20),
+    food_fallbacks: [:work_for_wages],
+    bill_fallbacks: [:sell_grain],
+  }
+
+  var weeks = [week_of([Due { label: 1, amount: 400 }]), dear_week()]
+  weeks[1].family.food = 20
+  expect due_costs(start, weeks)[0].effect == Effect {
+    grain_sold: 20,
+    earned_from_grain: 400,
+    grain_bought: 20,
+    spent_on_grain: 1000,
+    wages: 1000,
+  }
 }
