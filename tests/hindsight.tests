@@ -1,6 +1,7 @@
 import ../harvest { advance }
+import ../farm/dues { Due }
 import ../farm/field { Crop, Field }
-import ../farm/hindsight { Effect, LaterCost, compare, later_costs }
+import ../farm/hindsight { DueCost, Effect, LaterCost, compare, due_costs, later_costs }
 import ../farm/household { BillFallback, FoodFallback, Household }
 import ../farm/week { Choice, Family, Prices, Season, Week }
 import ./village { herd_of, home_with, millet, week_with }
@@ -129,15 +130,17 @@ fn busy_home() -> Household {
 }
 
 fn busy_week(choices: [Choice]) -> Week {
-  on_two_fields = choices.map(choice => match choice {
+  on_two_fields_and_labels = choices.map(choice => match choice {
     :sow(field, kg) => Choice.sow(field % 2, kg)
     :weed(field, days) => Choice.weed(field % 2, days)
     :harvest(field, days) => Choice.harvest(field % 2, days)
+    :pay_dues(label, amount) => Choice.pay_dues(label.floor_mod(2), amount)
+    :put_off_dues(label) => Choice.put_off_dues(label.floor_mod(2))
     else => choice
   })
 
   Week {
-    ..week_with_credit(on_two_fields),
+    ..week_with_credit(on_two_fields_and_labels),
     bill: 90,
     season: Season { can_sow: true, store_loss: 300 },
   }
@@ -203,6 +206,10 @@ fn totals(take home: Household, weeks: [Week]) -> Effect {
     total.spent_on_grain += report.grain.bought * week.market.grain.buy
     total.wages += report.days.wages * week.market.daily_wage
     total.interest += (home.debt * week.market.weekly_interest + 9999) / 10_000
+    for due in home.dues {
+      if due.weeks_to_deadline < 0 { total.late_fees += due.late_fee }
+    }
+
     home = outcome.household
     total.cost = -wealth(home, week)
   }
@@ -212,6 +219,7 @@ fn totals(take home: Household, weeks: [Week]) -> Effect {
 
 fn wealth(home: Household, week: Week) -> Int {
   var coins = home.cash - home.debt - home.unpaid_bills
+  for due in home.dues { coins -= due.owed }
   for lot in home.store.lots { coins += lot.kg * week.market.grain.sell }
   for goat in home.herd.goats { coins += goat.grams * week.market.goats.sell / 1000 }
   for field in home.fields {
@@ -242,18 +250,40 @@ fn difference(start: Household, played: [Week], other: [Week]) -> Effect {
     spent_on_grain: a.spent_on_grain - b.spent_on_grain,
     wages: a.wages - b.wages,
     interest: a.interest - b.interest,
+    late_fees: a.late_fees - b.late_fees,
   }
 }
 
 type Few = Int where 0 <= it <= 6
 type Choices = List<Choice> where it.size <= 4
+type Terms { hundreds: Few, deadline: Few, fee: Few, patience: Few }
+type Dues = List<Terms> where it.size <= 2
+
+fn Terms.due(self) -> Due {
+  Due {
+    label: @hundreds % 2,
+    amount: @hundreds * 100,
+    weeks_to_deadline: @deadline / 2,
+    late_fee: @fee,
+    patience: if @patience < 4 { @patience } else { none },
+  }
+}
 
 // A week in which food and days are short, so that one choice moves many of the figures.
-type HardWeek { choices: Choices, workdays: Few, price: Few, on_sale: Few, weather: Few }
+type HardWeek {
+  choices: Choices,
+  dues: Dues,
+  workdays: Few,
+  price: Few,
+  on_sale: Few,
+  weather: Few,
+}
+
 type HardWeeks = List<HardWeek> where it.size <= 6
 
 fn HardWeek.week(self) -> Week {
   var week = busy_week(@choices)
+  week.dues = @dues.map(terms => terms.due())
   week.family = Family { food: 40, workdays: @workdays, can_cut: 7, hunger_toll: 5000 }
   week.market.grain = Prices { buy: 30 + @price, sell: 20 + @price }
   week.market.goats.sell += @price
@@ -276,6 +306,17 @@ test "every figure agrees with a plain model" (plan: HardWeeks, ranking: List<Fo
     expect other[later.week].choices.remove(later.position) == later.choice
     expect later.effect == difference(start, weeks, other)
   }
+
+  var by_due = List<DueCost>()
+  for week in 0..weeks.size {
+    for position, due in weeks[week].dues {
+      var other = copy weeks
+      other[week].dues = weeks[week].dues[..position] + weeks[week].dues[position + 1..]
+      by_due.push(DueCost { week, position, due, effect: difference(start, weeks, other) })
+    }
+  }
+
+  expect due_costs(start, weeks) == by_due
 
   passive = weeks.map(week => Week { ..week, choices: [] })
   expect compare(start, weeks, passive)

@@ -1,8 +1,9 @@
-// Compares a week's trades and fallbacks with a plain model, which goes one kilogram or one coin at
-// a time.
+// Compares a week's trades, fallbacks and dues with a plain model, which goes one kilogram or one
+// coin at a time.
 
 import ../harvest { advance }
-import ../farm/bills { BillStep }
+import ../farm/bills { BillStep, ForcedSale }
+import ../farm/dues { Due, DueLine, OpenDue }
 import ../farm/field { Crop, Field }
 import ../farm/herd { Breed, Herd }
 import ../farm/household { BillFallback, FoodFallback, Household }
@@ -35,6 +36,52 @@ type Setup {
   wage: Some,
 }
 
+// With few labels and weeks, dues often share them.
+type Tag = Int where 1 <= it <= 2
+type Soon = Int where 0 <= it <= 2
+
+// A due that arrived `age` weeks ago, which is 0 for a new one.
+type Terms { label: Tag, amount: Many, fee: Few, age: Few, deadline: Soon, patience: Soon? }
+
+// Its weeks are numbered so that this one is 0.
+type ModelDue { line: DueLine, deadline: Int, is_pressing: Bool, is_put_off: Bool = false }
+
+fn Terms.model(self) -> ModelDue {
+  deadline = @deadline - @age
+  fee = if @amount > 0 and @age > @deadline { @fee } else { 0 }
+  ModelDue {
+    line: DueLine { label: @label, fee, paid: 0, left: @amount + fee },
+    deadline,
+    is_pressing: @patience is some(weeks) and @age >= @deadline + weeks,
+  }
+}
+
+fn Terms.brought(self) -> Due {
+  Due {
+    label: @label,
+    amount: @amount,
+    weeks_to_deadline: @deadline,
+    late_fee: @fee,
+    patience: @patience.map(weeks => weeks),
+  }
+}
+
+fn Terms.carried(self, owed: Int, weeks_on: Int) -> OpenDue {
+  OpenDue {
+    label: @label,
+    owed,
+    weeks_to_deadline: @deadline - @age - weeks_on,
+    late_fee: @fee,
+    patience: @patience.map(weeks => weeks),
+  }
+}
+
+fn ModelDue.counts(self) -> Bool { @deadline <= 0 and not @is_put_off }
+
+fn ModelDue.goes_before(self, other: ModelDue) -> Bool {
+  if @is_pressing != other.is_pressing { @is_pressing } else { @deadline < other.deadline }
+}
+
 // What the family has left.
 type Model {
   spare: Int,
@@ -48,6 +95,7 @@ type Model {
   credit: Int,
   kin: Int,
   can_cut: Int,
+  dues: List<ModelDue> = [],
 }
 
 fn use_one(edit left: Int) -> Bool {
@@ -94,17 +142,63 @@ fn Model.cover_one(edit self, fallback: FoodFallback, savings: Int, setup: Setup
   }
 }
 
-type Trade = sell_grain | buy_grain | give_grain | work | sell_goat | buy_goat | borrow | repay
+fn Model.pay_one(edit self, is_included: fn(ModelDue) -> Bool) -> Bool {
+  var first: Int? = none
+  for at, due in @dues {
+    if due.line.left == 0 or not is_included(due) { continue }
+    if first is some(earlier) and not due.goes_before(@dues[earlier]) { continue }
+    first = at
+  }
+
+  at = first else return false
+  if not use_one(edit @cash) { return false }
+  @dues[at].line.left -= 1
+  @dues[at].line.paid += 1
+  true
+}
+
+fn Model.put_off(edit self, label: Int) -> Bool {
+  before = @dues
+  for edit due in @dues {
+    if due.line.label == label and due.line.left > 0 and due.deadline <= 0 and not due.is_pressing {
+      due.is_put_off = true
+    }
+  }
+
+  @dues != before
+}
+
+fn Model.force_sale(edit self, setup: Setup) -> ForcedSale {
+  pressing = @dues.filter(due => due.is_pressing).sum(due => due.line.left)
+  var sale = ForcedSale {}
+  while @cash < pressing and @raise_once(:sell_grain, setup) { sale.grain += 1 }
+  while @cash < pressing and @raise_once(:sell_goats, setup) { sale.goats += 1 }
+  sale
+}
+
+type Trade =
+  | sell_grain
+  | buy_grain
+  | give_grain
+  | work
+  | sell_goat
+  | buy_goat
+  | borrow
+  | repay
+  | pay(Tag)
+  | put_off(Tag)
 
 table choice_for(trade: Trade, amount: Few) -> Choice {
-  :sell_grain | _ => :sell_grain(amount)
-  :buy_grain  | _ => :buy_grain(amount)
-  :give_grain | _ => :give_grain(amount)
-  :work       | _ => :work_for_wages(amount)
-  :sell_goat  | _ => :sell_goats(amount)
-  :buy_goat   | _ => :buy_goats(amount)
-  :borrow     | _ => :borrow(amount)
-  :repay      | _ => :repay(amount)
+  :sell_grain     | _ => :sell_grain(amount)
+  :buy_grain      | _ => :buy_grain(amount)
+  :give_grain     | _ => :give_grain(amount)
+  :work           | _ => :work_for_wages(amount)
+  :sell_goat      | _ => :sell_goats(amount)
+  :buy_goat       | _ => :buy_goats(amount)
+  :borrow         | _ => :borrow(amount)
+  :repay          | _ => :repay(amount)
+  :pay(label)     | _ => :pay_dues(label, amount)
+  :put_off(label) | _ => :put_off_dues(label)
 }
 
 table fallback_for(trade: Trade) -> FoodFallback? {
@@ -121,6 +215,8 @@ fn Model.trade_one(edit self, trade: Trade, setup: Setup) -> Bool {
     :sell_goat => return @raise_once(:sell_goats, setup)
     :borrow => return @raise_once(:borrow, setup)
     :give_grain => return use_one(edit @spare)
+    :pay(label) => return @pay_one(due => due.line.label == label)
+    :put_off(label) => return @put_off(label)
     :buy_grain => {
       if not @buy_one(none, 0, setup) { return false }
       @spare += 1
@@ -188,13 +284,19 @@ fn expect_agreement(
   trades: [(Trade, Few)],
   for_food: [FoodFallback],
   for_bills: [BillFallback],
+  dues: [Terms] = [],
 ) {
+  carried = dues.filter(due => due.age > 0)
+  brought = dues.filter(due => due.age == 0)
+
   // For each coin that a trade raised, `to_free` has the fallback that frees it for meals.
   var model = setup.model(), done = List<Int>(), to_free = List<FoodFallback>()
+  model.dues = (carried + brought).map(due => due.model())
   for (trade, amount) in trades {
     cash = model.cash
+    most = if trade is :put_off(_) { 1 } else { amount }
     var count = 0
-    while count < amount and model.trade_one(trade, setup) { count += 1 }
+    while count < most and model.trade_one(trade, setup) { count += 1 }
     done.push(count)
     if fallback_for(trade) is some(fallback) { to_free.grow_by(model.cash - cash, fallback) }
   }
@@ -211,24 +313,38 @@ fn expect_agreement(
     if model != before { food_steps.push(FoodStep { fallback, covered }) }
   }
 
+  demanded = setup.bill + model.dues.filter(due => due.counts()).sum(due => due.line.left)
   var bill_steps = List<BillStep>()
   for fallback in for_bills {
     cash = model.cash
-    while model.cash < setup.bill and model.raise_once(fallback, setup) {}
+    while model.cash < demanded and model.raise_once(fallback, setup) {}
     if model.cash != cash {
       bill_steps.push(BillStep { fallback, raised: model.cash - cash })
     }
   }
 
-  var week = setup.week()
+  forced_sale = model.force_sale(setup)
+  while model.pay_one(due => due.counts()) {}
+
+  var still_owed = List<OpenDue>()
+  for at, due in carried + brought {
+    left = model.dues[at].line.left
+    if left > 0 { still_owed.push(due.carried(left, 1)) }
+  }
+
+  start = Household { ..setup.household(), dues: carried.map(due => due.carried(due.amount, 0)) }
+  var week = Week { ..setup.week(), dues: brought.map(due => due.brought()) }
   week.choices = trades.map(((trade, amount)) => choice_for(trade, amount))
   week.choices += [:rank_food_fallbacks(for_food), :rank_bill_fallbacks(for_bills)]
-  outcome = advance(setup.household(), week)
+  outcome = advance(start, week)
   home = outcome.household
   report = outcome.report
 
   expect outcome.done.map(amount => Int(amount)) == done + [for_food.size, for_bills.size]
   expect outcome.food_steps == food_steps and outcome.bill_steps == bill_steps
+  expect outcome.forced_sale == forced_sale
+  expect report.dues == model.dues.map(due => due.line) and home.dues == still_owed
+  expect report.cash.dues_paid == model.dues.sum(due => due.line.paid)
   expect report.hunger.unmet == short and report.hunger.cut == setup.can_cut - model.can_cut
   expect home.store.seed == model.seed and home.store.total() == model.spare + model.seed
   expect home.cash == max(model.cash - setup.bill, 0)
@@ -255,4 +371,19 @@ test "the player's trades, and the fallbacks after them, agree with the model" (
   for_bills: List<BillFallback>,
 ) {
   expect_agreement(setup, trades, for_food, for_bills)
+}
+
+type FewDues = List<Terms> where it.size <= 6
+
+test "dues, and the choices and sales that they bring, agree with the model" (
+  setup: Setup,
+  dues: FewDues,
+  trades: List<(Trade, Few)>,
+  for_food: List<FoodFallback>,
+  for_bills: List<BillFallback>,
+) {
+  // A creditor only finds something to sell if the meals and the fallbacks have left it.
+  food = each(0, setup.food)
+  ranking = for_bills.first_items(each(0, 1, for_bills.size))
+  expect_agreement(Setup { ..setup, food }, trades, for_food, ranking, dues)
 }
