@@ -1,12 +1,14 @@
 // Whatever the caller's types allow is played or refused, and never overflows.
 
 import ../harvest { advance }
+import ../farm/bills { ForcedSale, settle_bills }
 import ../farm/dues { Due, OpenDue }
 import ../farm/field { Crop, Field, Plot }
 import ../farm/herd { Breed, Goat, Herd }
 import ../farm/hindsight { compare }
 import ../farm/household { BillFallback, FoodFallback, Household }
 import ../farm/store { Lot, Store }
+import ../farm/turn { Turn }
 import ../farm/units { whole }
 import ../farm/week { Family, Market, Prices, Season, Week }
 import ./village { home_with, week_with }
@@ -143,6 +145,16 @@ test "the largest dues can be added to, and the furthest deadlines counted" {
   next = advance(home, Week { ..week_with([]), dues: [distant] }).household
   expect next.dues.sum(due => due.owed) == billion * billion + 2 * million * million
   expect advance(next, week_with([])) fails :too_large
+}
+
+test "dues whose total is past 64 bits take all that the family has" {
+  // These ten stand for the ten million that a week would have to bring.
+  dues = List.filled(10, OpenDue { ..largest_due, patience: 0 })
+  home = Household { ..largest_household(), cash: 0, dues, bill_fallbacks: [:work_for_wages] }
+  week = largest_week()
+  var turn = Turn.new(home, week)
+  expect settle_bills(edit turn).1 == ForcedSale { grain: billion, goats: million }
+  expect turn.report.cash.dues_paid == 2 * billion * billion + 1000 * billion
 }
 
 type Excess = grain | age | weeds | goats | cash | bills | dues | lateness
