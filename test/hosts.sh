@@ -7,3 +7,5 @@ cargo test --offline --quiet --manifest-path hosts/rust/Cargo.toml
 
 printed=$(cargo run --offline --quiet --manifest-path hosts/rust/Cargo.toml)
 echo "$printed" | grep -q 'week 1, SellGrain(400): gained'
+echo "$printed" | grep -q 'week 1, a due of 8000: cost'
+echo "$printed" | grep -q -e '-2400 coins of late fees'

@@ -4,7 +4,9 @@ use stet_harvest::*;
 
 /// The week in which the school fees fall due.
 pub const FEES_WEEK: usize = 1;
-const FEES: i64 = 8000;
+/// The weeks that the school waits for its money, before it forces a sale.
+pub const SCHOOL_PATIENCE: usize = 24;
+const SCHOOL: i64 = 1;
 const FIRST_RAINS: i64 = 30;
 const NEXT_HARVEST: i64 = 47;
 
@@ -36,6 +38,16 @@ pub fn household() -> Household {
     }
 }
 
+fn school_fees() -> Due {
+    Due {
+        label: SCHOOL,
+        amount: 8000,
+        weeks_to_deadline: 0,
+        late_fee: 100,
+        patience: Some(SCHOOL_PATIENCE as i64),
+    }
+}
+
 /// The year as it's played: the family sells grain at its cheapest, to pay the fees.
 pub fn year() -> Vec<Week> {
     (0..52).map(week).collect()
@@ -48,14 +60,24 @@ pub fn year_paying_fees_by(choices: Vec<Choice>) -> Vec<Week> {
     weeks
 }
 
+/// The same year, but the family puts off the fees for as long as it can, and sells grain then.
+pub fn year_putting_off_fees() -> Vec<Week> {
+    let mut weeks = year_paying_fees_by(vec![]);
+    for week in &mut weeks[FEES_WEEK..FEES_WEEK + SCHOOL_PATIENCE] {
+        week.choices.push(Choice::PutOffDues(SCHOOL));
+    }
+    weeks[FEES_WEEK + SCHOOL_PATIENCE].choices.push(Choice::SellGrain(289));
+    weeks
+}
+
 fn week(number: i64) -> Week {
     let is_fees_week = number == FEES_WEEK as i64;
     Week {
         family: Family { food: 20, workdays: 12, can_cut: 4, hunger_toll: 5000 },
         market: market(number),
         season: season(number),
-        bill: if is_fees_week { FEES } else { 100 },
-        dues: vec![],
+        bill: if is_fees_week { 0 } else { 100 },
+        dues: if is_fees_week { vec![school_fees()] } else { vec![] },
         kin_grain: 2,
         choices: match number {
             0 => vec![Choice::ReserveSeed(40), Choice::GiveGrain(50)],

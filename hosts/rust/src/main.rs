@@ -1,7 +1,9 @@
-//! Plays one year, and prints what happened and what each choice came to cost.
+//! Plays one year, and prints what happened and what each choice and due came to cost.
 
 use stet_harvest::*;
-use until_the_next_harvest::{household, year, year_paying_fees_by};
+use until_the_next_harvest::{
+    household, year, year_paying_fees_by, year_putting_off_fees, SCHOOL_PATIENCE,
+};
 
 fn main() -> Result<(), stet::Error<Problem>> {
     let (start, weeks) = (household(), year());
@@ -21,15 +23,26 @@ fn main() -> Result<(), stet::Error<Problem>> {
         print_effect(&format!("week {}, {:?}", later.week, later.choice), &later.effect);
     }
 
+    println!("\nWhat the school fees had done by the end of the year:");
+    for cost in due_costs(&start, &weeks)? {
+        print_effect(&format!("week {}, a due of {}", cost.week, cost.due.amount), &cost.effect);
+    }
+
     println!(
         "\nPaying the fees with grain alone, compared with selling both goats and less grain:"
     );
     let other = year_paying_fees_by(vec![Choice::SellGoats(2), Choice::SellGrain(150)]);
-    let by_week = compare(&start, &weeks, &other)?;
+    print_comparison(&compare(&start, &weeks, &other)?);
+
+    println!("\nPaying on time, compared with putting the fees off for {SCHOOL_PATIENCE} weeks:");
+    print_comparison(&compare(&start, &weeks, &year_putting_off_fees())?);
+    Ok(())
+}
+
+fn print_comparison(by_week: &[Effect]) {
     for number in [20, 40, 51] {
         print_effect(&format!("by week {number}"), &by_week[number]);
     }
-    Ok(())
 }
 
 fn print_week(number: usize, week: &Week, outcome: &Outcome) {
@@ -60,6 +73,7 @@ fn print_effect(title: &str, effect: &Effect) {
         (effect.goats_sold, "goats sold"),
         (effect.wages, "coins of wages"),
         (effect.interest, "coins of interest"),
+        (effect.late_fees, "coins of late fees"),
     ];
     for (amount, label) in figures.into_iter().filter(|(amount, _)| *amount != 0) {
         println!("    {amount:+7} {label}");

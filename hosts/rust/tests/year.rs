@@ -1,7 +1,9 @@
 //! Plays the fictional household through the library, as the game would.
 
 use stet_harvest::*;
-use until_the_next_harvest::{household, year, year_paying_fees_by, FEES_WEEK};
+use until_the_next_harvest::{
+    household, year, year_paying_fees_by, year_putting_off_fees, FEES_WEEK, SCHOOL_PATIENCE,
+};
 
 fn stored(home: &Household) -> i64 {
     home.store.lots.iter().map(|lot| lot.kg).sum()
@@ -46,4 +48,32 @@ fn every_choice_of_forty_years_gets_a_cost() {
     let choices: Vec<_> = weeks.iter().flat_map(|week| &week.choices).collect();
     let costs = later_costs(&household(), &weeks).unwrap();
     assert_eq!(costs.iter().map(|later| &later.choice).collect::<Vec<_>>(), choices);
+}
+
+#[test]
+fn the_school_fees_cost_what_a_year_without_them_would_have_saved() {
+    let mut free_school = year();
+    let due = free_school[FEES_WEEK].dues.remove(0);
+    let effect = compare(&household(), &year(), &free_school).unwrap().pop().unwrap();
+    let costs = due_costs(&household(), &year()).unwrap();
+    assert_eq!(costs, [DueCost { week: FEES_WEEK, position: 0, due, effect }]);
+}
+
+#[test]
+fn fees_that_are_put_off_grow_until_the_family_sells_or_is_forced_to() {
+    let (mut home, weeks) = (household(), year_putting_off_fees());
+    let last = FEES_WEEK + SCHOOL_PATIENCE;
+    for week in &weeks[..last] {
+        let outcome = advance(&home, week).unwrap();
+        assert_eq!((outcome.report.cash.dues_paid, outcome.report.grain.sold), (0, 0));
+        home = outcome.household;
+    }
+
+    let outcome = advance(&home, &weeks[last]).unwrap();
+    assert_eq!(outcome.report.dues, [DueLine { label: 1, fee: 100, paid: 10_400, left: 0 }]);
+    assert_eq!(outcome.forced_sale, ForcedSale { grain: 0, goats: 0 });
+
+    let helpless = Household { cash: 0, bill_fallbacks: vec![], ..home };
+    let outcome = advance(&helpless, &year()[last]).unwrap();
+    assert_eq!(outcome.forced_sale, ForcedSale { grain: 289, goats: 0 });
 }
