@@ -11,7 +11,8 @@ import ./farm/household { Household }
 import ./farm/meals { FoodStep, feed }
 import ./farm/means { means_left }
 import ./farm/orders {
-  amount_asked, bill_ranking, days_chosen_to_weed, food_ranking, seed_reserved,
+  amount_asked, bill_ranking, coins_chosen_for_dues, days_chosen_to_weed, food_ranking,
+  seed_reserved,
 }
 import ./farm/report { Report }
 import ./farm/turn { Turn }
@@ -159,7 +160,8 @@ export fn advance(household: Household, week: Week) -> Outcome fails Problem {
   claim if succeeds {
     ranking = food_ranking(household.food_fallbacks, week.choices)
     weeding = days_chosen_to_weed(week.choices, result.done)
-    means = means_left(result.household, result.report, week, weeding)
+    dues = coins_chosen_for_dues(week.choices, result.done)
+    means = means_left(result.household, result.report, week, weeding, dues)
     (result.report.seed_eaten == 0
         or (ranking.find(:eat_seed) is some(rank) and means.are_gone(ranking, rank, week)))
       and (result.report.hunger.unmet == 0 or means.are_gone(ranking, ranking.size, week))
@@ -236,6 +238,8 @@ fn carry_out_choices(edit turn: Turn) -> List<Count> {
   claim turn.home.bill_fallbacks == bill_ranking(old turn.home.bill_fallbacks, turn.week.choices)
   claim turn.report.days.weeding
     == old turn.report.days.weeding + days_chosen_to_weed(turn.week.choices, result)
+  claim turn.report.cash.dues_paid
+    == old turn.report.cash.dues_paid + coins_chosen_for_dues(turn.week.choices, result)
   claim every deal: Deal {
     booked(deal, turn.report)
       == booked(deal, old turn.report) + chosen(deal, turn.week.choices, result)
@@ -295,6 +299,8 @@ fn carry_out(edit turn: Turn, choice: Choice) -> Count {
   claim turn.home.bill_fallbacks == bill_ranking(old turn.home.bill_fallbacks, [choice])
   claim turn.report.days.weeding
     == old turn.report.days.weeding + if choice is :weed(_, _) { result } else { 0 }
+  claim turn.report.cash.dues_paid
+    == old turn.report.cash.dues_paid + if choice is :pay_dues(_, _) { result } else { 0 }
 
   // Weeding and harvesting go to the field that's named, and to no other.
   claim every at, field in turn.home.fields {

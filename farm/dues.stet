@@ -98,6 +98,9 @@ pub fn owed_on(accounts: [Account], group: Group) -> i128 {
 // Pays up to `budget` toward a group, and returns how much that was. Pressing dues go first, then
 // the earliest deadline, and then the first to arrive.
 pub fn pay_toward(edit accounts: List<Account>, group: Group, budget: Money) -> Money {
+  claim result <= budget
+  claim result > 0 or accounts == old accounts
+
   var queue = List.filled_by(accounts.size, at => at)
   queue.retain(at => accounts[at].is_in(group))
   queue.sort_by(at => (not accounts[at].is_pressing(), accounts[at].due.weeks_to_deadline))
@@ -115,6 +118,8 @@ pub fn pay_toward(edit accounts: List<Account>, group: Group, budget: Money) -> 
 
 // Returns whether any due was put off.
 pub fn put_off(edit accounts: List<Account>, label: Label) -> Bool {
+  claim result or accounts == old accounts
+
   var has_put_off = false
   for edit account in accounts {
     if account.due.label == label and account.can_be_put_off() {

@@ -56,14 +56,17 @@ spec fn Savings.are_left_after(self, mealtime: Turn, count: Int) -> Bool {
 }
 
 pub fn feed(edit turn: Turn) -> List<FoodStep> {
+  spec chosen_weeding = old turn.report.days.weeding
+  spec chosen_dues = old turn.report.cash.dues_paid
+
   proved require turn.home.store.has_its_seed()
   proved require turn.report.seed_eaten == 0 and turn.report.cash.bills_paid == 0
   claim turn.carries_on(old turn) and turn.home.fields == old turn.home.fields
   claim turn.has_reported_meals()
   claim turn.report.grain.eaten < turn.week.family.food or turn.home.weakness == 0
-  claim turn.report.seed_eaten == 0 or turn.is_down_to_seed(old turn.report.days.weeding)
+  claim turn.report.seed_eaten == 0 or turn.is_down_to_seed(chosen_weeding, chosen_dues)
   claim turn.report.hunger.unmet == 0
-    or turn.has_no_means(turn.home.food_fallbacks.size, old turn.report.days.weeding)
+    or turn.has_no_means(turn.home.food_fallbacks.size, chosen_weeding, chosen_dues)
   claim every deal: Deal {
     booked(deal, turn.report) == booked(deal, old turn.report) or is_in_food_steps(deal, result)
   }
@@ -96,7 +99,7 @@ pub fn feed(edit turn: Turn) -> List<FoodStep> {
   for rank, fallback in copy turn.home.food_fallbacks {
     invariant turn.carries_on(old turn)
     invariant not turn.is_short() or turn.has_tried(rank)
-    invariant turn.report.seed_eaten == 0 or turn.is_down_to_seed(old turn.report.days.weeding)
+    invariant turn.report.seed_eaten == 0 or turn.is_down_to_seed(chosen_weeding, chosen_dues)
     invariant every deal: Deal {
       booked(deal, turn.report) == booked(deal, old turn.report) or is_in_food_steps(deal, steps)
     }

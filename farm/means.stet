@@ -8,7 +8,8 @@ import ./week { Week }
 pub spec data Means {
   spare_grain: Int,
   grain_on_sale: Int,
-  // What's left of the cash that the week began with. Bills don't count, since meals come first.
+  // What's left of the cash that the week began with. Meals come first, so bills don't count, and
+  // nor do dues that the player hadn't chosen to pay.
   savings: Int,
   // Days that were idle, or went to weeding that the player hadn't chosen.
   free_days: Int,
@@ -20,13 +21,20 @@ pub spec data Means {
   seed: Int,
 }
 
-pub spec fn means_left(home: Household, report: Report, week: Week, chosen_weeding: Int) -> Means {
+pub spec fn means_left(
+  home: Household,
+  report: Report,
+  week: Week,
+  chosen_weeding: Int,
+  chosen_dues: Int,
+) -> Means {
   cash = report.cash
   opening_cash = home.cash - cash.net()
   Means {
     spare_grain: home.store.held() - home.store.seed,
     grain_on_sale: week.market.grain_on_sale - report.grain.bought,
-    savings: opening_cash - (cash.grain_purchases + cash.goat_purchases + cash.repaid),
+    savings: opening_cash
+      - (cash.grain_purchases + cash.goat_purchases + cash.repaid + chosen_dues),
     free_days: report.days.idle + report.days.weeding - chosen_weeding,
     work_on_offer: week.market.work_on_offer - report.days.wages,
     has_goats: not home.herd.goats.is_empty(),

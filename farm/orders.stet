@@ -47,3 +47,10 @@ pub spec fn days_chosen_to_weed(choices: [Choice], done: [Count]) -> Int {
   earlier = days_chosen_to_weed(choices, done[..done.size - 1])
   if choices.get(done.size - 1) is some(:weed(_, _)) { earlier + days } else { earlier }
 }
+
+// The coins that the player chose to pay toward dues, which no meal may take.
+pub spec fn coins_chosen_for_dues(choices: [Choice], done: [Count]) -> Int {
+  coins = done.last() else return 0
+  earlier = coins_chosen_for_dues(choices, done[..done.size - 1])
+  if choices.get(done.size - 1) is some(:pay_dues(_, _)) { earlier + coins } else { earlier }
+}

@@ -372,20 +372,21 @@ pub spec fn Turn.has_tried(self, count: Int) -> Bool {
     and every rank, fallback in @home.food_fallbacks { rank >= count or @has_exhausted(fallback) }
 }
 
-pub spec fn Turn.means(self, chosen_weeding: Int) -> Means {
-  means_left(@home, @report, @week, chosen_weeding)
+pub spec fn Turn.means(self, chosen_weeding: Int, chosen_dues: Int) -> Means {
+  means_left(@home, @report, @week, chosen_weeding, chosen_dues)
 }
 
-pub spec fn Turn.has_no_means(self, count: Int, chosen_weeding: Int) -> Bool {
-  @means(chosen_weeding).are_gone(@home.food_fallbacks, count, @week)
+pub spec fn Turn.has_no_means(self, count: Int, chosen_weeding: Int, chosen_dues: Int) -> Bool {
+  @means(chosen_weeding, chosen_dues).are_gone(@home.food_fallbacks, count, @week)
 }
 
-pub spec fn Turn.is_down_to_seed(self, chosen_weeding: Int) -> Bool {
-  @home.food_fallbacks.find(:eat_seed) is some(rank) and @has_no_means(rank, chosen_weeding)
+pub spec fn Turn.is_down_to_seed(self, chosen_weeding: Int, chosen_dues: Int) -> Bool {
+  @home.food_fallbacks.find(:eat_seed) is some(rank)
+    and @has_no_means(rank, chosen_weeding, chosen_dues)
 }
 
 pub spec fn Turn.regains_nothing(self, earlier: Turn) -> Bool {
-  @means(0).are_within(earlier.means(0))
+  @means(0, 0).are_within(earlier.means(0, 0))
 }
 
 pub spec fn Turn.is_short(self) -> Bool {
