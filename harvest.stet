@@ -4,6 +4,9 @@ import ./farm/bills { BillStep, ForcedSale, settle_bills }
 import ./farm/deals {
   Deal, booked, chosen, forced, has_no_deals_since, is_in_bill_steps, is_in_food_steps, is_made_by,
 }
+import ./farm/due_books {
+  all_dues, are_carried_over, can_wait, fee_on, is_only_change, is_out_of_patience,
+}
 import ./farm/field_books { FieldBook, add_up_to, all_reaped, books_since, closing_book, sown_in }
 import ./farm/herd { max_goats }
 import ./farm/hindsight
@@ -160,8 +163,8 @@ export fn advance(household: Household, week: Week) -> Outcome fails Problem {
   claim if succeeds {
     ranking = food_ranking(household.food_fallbacks, week.choices)
     weeding = days_chosen_to_weed(week.choices, result.done)
-    dues = coins_chosen_for_dues(week.choices, result.done)
-    means = means_left(result.household, result.report, week, weeding, dues)
+    paid = coins_chosen_for_dues(none, week.choices, result.done)
+    means = means_left(result.household, result.report, week, weeding, paid)
     (result.report.seed_eaten == 0
         or (ranking.find(:eat_seed) is some(rank) and means.are_gone(ranking, rank, week)))
       and (result.report.hunger.unmet == 0 or means.are_gone(ranking, ranking.size, week))
@@ -180,6 +183,49 @@ export fn advance(household: Household, week: Week) -> Outcome fails Problem {
     result.household.herd.goats.size == household.herd.goats.size + result.report.goats.net()
   }
 
+  // **Dues.** Every coin of each, and of its fee, was paid from cash or is carried over.
+  spec dues = all_dues(household.dues, week.dues)
+  claim if succeeds {
+    result.report.dues.size == dues.size and every at, line in result.report.dues {
+      line.label == dues[at].label
+        and line.fee == fee_on(dues[at])
+        and line.paid + line.left == dues[at].owed + line.fee
+    }
+  }
+
+  claim if succeeds {
+    result.report.cash.dues_paid == result.report.dues.sum(line => line.paid)
+  }
+
+  claim if succeeds {
+    are_carried_over(result.household.dues, dues, result.report.dues)
+  }
+
+  // **Deadlines.** A due that can wait gets no more than the player chose to pay toward its label.
+  claim if succeeds {
+    every at, line in result.report.dues {
+      if at < dues.size and can_wait(dues[at], week.choices) {
+        line.paid <= coins_chosen_for_dues(line.label, week.choices, result.done)
+      }
+    }
+  }
+
+  // Nor is money raised for it, to be left lying in the family's hands.
+  claim if succeeds {
+    is_only_change(
+      result.household.cash, result.bill_steps, result.forced_sale, result.report, week.market,
+    )
+  }
+
+  // **Forced sales.** A family that was made to sell had a pressing due, and ends the week with
+  // nothing of what it would have given up first. force_sale says how much may be sold.
+  claim if succeeds and result.forced_sale != ForcedSale {} {
+    weeding = days_chosen_to_weed(week.choices, result.done)
+    means = means_left(result.household, result.report, week, weeding, 0)
+    dues.any(due => due.owed > 0 and is_out_of_patience(due))
+      and every fallback in result.household.bill_fallbacks { not means.could_raise(fallback) }
+  }
+
   // **Limits and prices.**
   claim if succeeds {
     result.report.keeps_to(week)
@@ -195,9 +241,18 @@ export fn advance(household: Household, week: Week) -> Outcome fails Problem {
   done = carry_out_choices(edit turn)
 
   // Days that the player left go to ripe crops first, then to the fallbacks, and last to the weeds.
+  spec after_choices = turn.accounts
   harvest_fields(edit turn)
   food_steps = feed(edit turn)
+  prove turn.accounts == after_choices and turn.unbooked_dues() == 0
   (bill_steps, forced_sale) = settle_bills(edit turn)
+  prove turn.accounts.map(account => account.due) == dues
+  prove every account in turn.accounts {
+    if can_wait(account.due, week.choices) {
+      account.paid <= coins_chosen_for_dues(account.due.label, week.choices, done)
+    }
+  }
+
   turn.close_accounts()
   weed_fields(edit turn)
 
@@ -239,10 +294,21 @@ fn carry_out_choices(edit turn: Turn) -> List<Count> {
   claim turn.report.days.weeding
     == old turn.report.days.weeding + days_chosen_to_weed(turn.week.choices, result)
   claim turn.report.cash.dues_paid
-    == old turn.report.cash.dues_paid + coins_chosen_for_dues(turn.week.choices, result)
+    == old turn.report.cash.dues_paid + coins_chosen_for_dues(none, turn.week.choices, result)
   claim every deal: Deal {
     booked(deal, turn.report)
       == booked(deal, old turn.report) + chosen(deal, turn.week.choices, result)
+  }
+
+  claim turn.keeps_accounts(old turn)
+  claim every at, account in turn.accounts {
+    account.paid
+      <= (old turn).accounts[at].paid
+        + coins_chosen_for_dues(account.due.label, turn.week.choices, result)
+  }
+
+  claim every account in turn.accounts {
+    if can_wait(account.due, turn.week.choices) { account.left == 0 or not account.is_in(:payable) }
   }
 
   week = turn.week
@@ -301,6 +367,16 @@ fn carry_out(edit turn: Turn, choice: Choice) -> Count {
     == old turn.report.days.weeding + if choice is :weed(_, _) { result } else { 0 }
   claim turn.report.cash.dues_paid
     == old turn.report.cash.dues_paid + if choice is :pay_dues(_, _) { result } else { 0 }
+
+  // Only the dues that are named are paid, and those that are put off are left out of the bills.
+  claim turn.keeps_accounts(old turn)
+  claim every at, account in turn.accounts {
+    before = (old turn).accounts[at]
+    is_named = choice is :pay_dues(label, _) and label == account.due.label
+    account.paid <= before.paid + (if is_named { result } else { 0 })
+      and (account.is_put_off or not before.is_put_off)
+      and if can_wait(account.due, [choice]) { account.left == 0 or not account.is_in(:payable) }
+  }
 
   // Weeding and harvesting go to the field that's named, and to no other.
   claim every at, field in turn.home.fields {

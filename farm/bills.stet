@@ -1,7 +1,8 @@
 // Pays the dues and the plain bills, from cash, by the family's fallbacks, and last by force.
 
 import ./deals { Deal, booked, forced, is_in_bill_steps, raises_money }
-import ./dues { owed_on }
+import ./due_books { is_change_from, is_only_change, is_out_of_patience }
+import ./dues { owed_on, total_left }
 import ./household { BillFallback }
 import ./turn { Turn }
 import ./units { Count, Kg, Money }
@@ -13,6 +14,7 @@ pub data BillStep { fallback: BillFallback, raised: Money }
 pub data ForcedSale { grain: Kg = 0, goats: Count = 0 }
 
 pub fn settle_bills(edit turn: Turn) -> (List<BillStep>, ForcedSale) {
+  proved require turn.home.store.has_its_seed() and turn.has_put_off_nothing_pressing()
   claim turn.carries_on(old turn) and turn.home.fields == old turn.home.fields
   claim turn.keeps_meals(old turn) and turn.regains_nothing(old turn)
   claim every deal: Deal {
@@ -20,11 +22,28 @@ pub fn settle_bills(edit turn: Turn) -> (List<BillStep>, ForcedSale) {
       or is_in_bill_steps(deal, result.0)
   }
 
-  demanded = owed_on(turn.accounts, :payable) + turn.home.unpaid_bills
+  claim turn.keeps_accounts(old turn)
+  claim every at, account in turn.accounts {
+    (old turn).accounts[at].is_in(:payable) or account.paid == (old turn).accounts[at].paid
+  }
+
+  claim is_only_change(turn.home.cash, result.0, result.1, turn.report, turn.week.market)
+  claim if result.1 != ForcedSale {} {
+    (old turn).accounts.any(account => account.left > 0 and is_out_of_patience(account.due))
+      and every fallback in turn.home.bill_fallbacks { not turn.could_raise(fallback) }
+  }
+
+  demanded = as_target(owed_on(turn.accounts, :payable) + turn.home.unpaid_bills)
   var steps = List<BillStep>()
-  for fallback in copy turn.home.bill_fallbacks {
+  for rank, fallback in copy turn.home.bill_fallbacks {
     invariant every deal: Deal {
       booked(deal, turn.report) == booked(deal, old turn.report) or is_in_bill_steps(deal, steps)
+    }
+
+    invariant turn.home.cash >= demanded
+      or every tried in turn.home.bill_fallbacks[..rank] { not turn.could_raise(tried) }
+    invariant if steps.last() is some(step) {
+      is_change_from(turn.home.cash - demanded, step.fallback, step.raised, turn.week.market)
     }
 
     cash = turn.home.cash
@@ -34,6 +53,7 @@ pub fn settle_bills(edit turn: Turn) -> (List<BillStep>, ForcedSale) {
     }
   }
 
+  prove total_left(turn.accounts, :pressing) <= total_left(turn.accounts, :payable)
   forced_sale = force_sale(edit turn)
   _ = turn.pay_dues(:payable, turn.home.cash)
   turn.pay_bills()
@@ -41,18 +61,68 @@ pub fn settle_bills(edit turn: Turn) -> (List<BillStep>, ForcedSale) {
 }
 
 fn force_sale(edit turn: Turn) -> ForcedSale {
-  pressing = owed_on(turn.accounts, :pressing)
+  spec needed = min(total_left(old turn.accounts, :pressing), Int.max_value())
+
+  proved require turn.home.store.has_its_seed()
+
+  // **Forced sales.** The ranked fallbacks have covered the pressing dues, or else are exhausted.
+  proved require turn.home.cash >= min(total_left(turn.accounts, :pressing), Int.max_value())
+    or every fallback in turn.home.bill_fallbacks { not turn.could_raise(fallback) }
+
+  // It takes the fewest kilograms that cover them, and goats only if all the spare grain doesn't.
+  spec lacking = max(needed - old turn.home.cash, 0)
+  spec price = old turn.week.market.grain.sell
+  claim result.grain
+    == min(lacking.ceil_div(price), old (turn.home.store.held() - turn.home.store.seed))
+  claim result.goats == 0 or result.grain * price < lacking
+  claim turn.home.cash >= needed or turn.home.herd.goats.is_empty()
+  claim result != ForcedSale {} or turn.home.cash == old turn.home.cash
+  claim is_only_change(turn.home.cash - needed, [], result, turn.report, turn.week.market)
+  claim result.goats == 0 or turn.report.cash.goat_sales > 0
+
+  claim turn.carries_on(old turn) and turn.regains_nothing(old turn)
+  claim every deal: Deal {
+    booked(deal, turn.report) == booked(deal, old turn.report) + forced(deal, result)
+  }
+
+  pressing = as_target(owed_on(turn.accounts, :pressing))
   grain = top_up(edit turn, :sell_grain, pressing)
   goats = top_up(edit turn, :sell_goats, pressing)
   ForcedSale { grain, goats }
 }
 
-// Raises what cash lacks of `needed`, and returns how much was given up for it.
-fn top_up(edit turn: Turn, source: BillFallback, needed: i128) -> Count {
-  if turn.home.cash >= needed { return 0 }
+// No family can have as much as fits in 64 bits, so any larger sum takes the same: all it has.
+fn as_target(sum: i128) -> Money { Int(min(sum, Int.max_value())) }
 
-  // No family can raise as much as fits in 64 bits, so any larger sum takes the same: all it has.
-  raise(edit turn, source, Int(min(needed - turn.home.cash, Int.max_value())))
+// Raises what cash lacks of `needed`, and returns how much was given up for it.
+fn top_up(edit turn: Turn, source: BillFallback, needed: Money) -> Count {
+  claim turn.carries_on(old turn) and turn.regains_nothing(old turn)
+  claim turn.accounts == old turn.accounts and turn.keeps_meals(old turn)
+  claim turn.report.days.weeding == old turn.report.days.weeding
+  claim every deal: Deal {
+    booked(deal, turn.report)
+      == booked(deal, old turn.report) + if raises_money(deal, source) { result } else { 0 }
+  }
+
+  claim if result == 0 {
+    turn.home.cash == old turn.home.cash
+  } else {
+    turn.home.cash > old turn.home.cash
+  }
+
+  claim turn.home.cash >= needed or not turn.could_raise(source)
+  claim result == 0
+    or (old turn.home.cash < needed
+      and is_change_from(
+        turn.home.cash - needed,
+        source,
+        turn.home.cash - old turn.home.cash,
+        turn.week.market,
+      ))
+  claim source is not :sell_goats
+    or turn.home.cash - old turn.home.cash <= turn.report.cash.goat_sales
+
+  if turn.home.cash >= needed { 0 } else { raise(edit turn, source, needed - turn.home.cash) }
 }
 
 // Gives up the fewest kilograms, days or goats that raise `target`, or else all that it can.

@@ -1,5 +1,6 @@
 // Bills with a deadline, and their accounts for one week.
 
+import ./due_books { all_dues, are_carried_over, are_paid_down_from }
 import ./units { Count, Money, Sum }
 
 // The game's own number for a kind of due, such as school fees. Several dues may share one.
@@ -52,6 +53,9 @@ pub data Account {
 
 // Opens the week's accounts, in order of arrival, and charges the late fees.
 pub fn open_accounts(carried: [OpenDue], brought: [Due]) -> List<Account> {
+  claim result.map(account => account.due) == all_dues(carried, brought)
+  claim result.all(account => account.paid == 0) and result.sum(account => account.paid) == 0
+
   carried.map(due => Account.open(due)) + brought.map(due => Account.open(due.on_arrival()))
 }
 
@@ -90,15 +94,31 @@ pub fn Account.is_in(self, group: Group) -> Bool {
   }
 }
 
+// The total for claims, whose arithmetic can't overflow.
+pub spec fn total_left(accounts: [Account], group: Group) -> Int {
+  accounts.sum(account => if account.is_in(group) { account.left } else { 0 })
+}
+
 // A week may bring any number of dues, so their total needn't fit in 64 bits.
 pub fn owed_on(accounts: [Account], group: Group) -> i128 {
+  claim result == total_left(accounts, group)
+
   accounts.sum(account => if account.is_in(group) { i128(account.left) } else { 0 })
 }
 
 // Pays up to `budget` toward a group, and returns how much that was. Pressing dues go first, then
 // the earliest deadline, and then the first to arrive.
 pub fn pay_toward(edit accounts: List<Account>, group: Group, budget: Money) -> Money {
-  claim result <= budget
+  claim result == min(budget, old total_left(accounts, group))
+  claim are_paid_down_from(accounts, old accounts)
+  claim accounts.sum(account => account.paid)
+    == (old accounts).sum(account => account.paid) + result
+  claim every at, account in accounts {
+    before = (old accounts)[at]
+    account.is_put_off == before.is_put_off
+      and account.paid <= before.paid + if before.is_in(group) { result } else { 0 }
+  }
+
   claim result > 0 or accounts == old accounts
 
   var queue = List.filled_by(accounts.size, at => at)
@@ -106,7 +126,11 @@ pub fn pay_toward(edit accounts: List<Account>, group: Group, budget: Money) -> 
   queue.sort_by(at => (not accounts[at].is_pressing(), accounts[at].due.weeks_to_deadline))
 
   var paid = 0
-  for at in queue {
+  for position, at in queue {
+    invariant 0 <= paid <= budget
+    invariant total_left(accounts, group) + paid == old total_left(accounts, group)
+    invariant paid == budget or every earlier in queue[..position] { accounts[earlier].left == 0 }
+
     amount = min(accounts[at].left, budget - paid)
     accounts[at].left -= amount
     accounts[at].paid += amount
@@ -119,6 +143,11 @@ pub fn pay_toward(edit accounts: List<Account>, group: Group, budget: Money) -> 
 // Returns whether any due was put off.
 pub fn put_off(edit accounts: List<Account>, label: Label) -> Bool {
   claim result or accounts == old accounts
+  claim accounts.size == old accounts.size and every at, account in accounts {
+    before = (old accounts)[at]
+    is_affected = before.due.label == label and before.can_be_put_off()
+    account == Account { ..before, is_put_off: before.is_put_off or is_affected }
+  }
 
   var has_put_off = false
   for edit account in accounts {
@@ -139,9 +168,19 @@ pub fn Account.line(self) -> DueLine {
 
 // The dues that the household takes into the next week.
 pub fn carry_over(accounts: [Account]) -> List<OpenDue> {
-  accounts.filter(account => account.left > 0).map(account => OpenDue {
-    ..account.due,
-    owed: account.left,
-    weeks_to_deadline: account.due.weeks_to_deadline - 1,
-  })
+  spec dues = accounts.map(account => account.due)
+  spec lines = accounts.map(account => account.line())
+
+  claim are_carried_over(result, dues, lines)
+
+  var carried = List<OpenDue>()
+  for at, account in accounts {
+    invariant are_carried_over(carried, dues, lines[..at])
+
+    if account.left == 0 { continue }
+    weeks_to_deadline = account.due.weeks_to_deadline - 1
+    carried.push(OpenDue { ..account.due, owed: account.left, weeks_to_deadline })
+  }
+
+  carried
 }

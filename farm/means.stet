@@ -1,7 +1,8 @@
-// What a family could still turn into a meal. Only claims use these terms. They judge a week by how
-// it ended, and don't share Turn.has_exhausted, so that a slip in that rule can't hide itself.
+// What a family could still turn into a meal or a coin. Only claims use these terms. They judge a
+// week by how it ended, and don't share Turn.has_exhausted, so that a slip in that rule can't hide
+// itself.
 
-import ./household { FoodFallback, Household }
+import ./household { BillFallback, FoodFallback, Household }
 import ./report { Report }
 import ./week { Week }
 
@@ -55,6 +56,15 @@ pub spec fn Means.could_use(self, fallback: FoodFallback, week: Week) -> Bool {
     :ask_kin => @kin_grain > 0
     :eat_less => @can_cut > 0
     :eat_seed => @seed > 0
+  }
+}
+
+pub spec fn Means.could_raise(self, fallback: BillFallback) -> Bool {
+  match fallback {
+    :sell_grain => @spare_grain > 0
+    :work_for_wages => @free_days > 0 and @work_on_offer > 0
+    :sell_goats => @has_goats
+    :borrow => @credit > 0
   }
 }
 

@@ -1,6 +1,7 @@
 // What the player's choices have settled, worked out from the choices alone, and from how much of
 // each was done. `done` has an entry for each choice made so far. Only claims use these terms.
 
+import ./dues { Label }
 import ./household { BillFallback, FoodFallback }
 import ./units { Count }
 import ./week { Choice }
@@ -48,9 +49,13 @@ pub spec fn days_chosen_to_weed(choices: [Choice], done: [Count]) -> Int {
   if choices.get(done.size - 1) is some(:weed(_, _)) { earlier + days } else { earlier }
 }
 
-// The coins that the player chose to pay toward dues, which no meal may take.
-pub spec fn coins_chosen_for_dues(choices: [Choice], done: [Count]) -> Int {
+// The coins that the player chose to pay toward the dues with a label, or with none, toward any.
+pub spec fn coins_chosen_for_dues(label: Label?, choices: [Choice], done: [Count]) -> Int {
   coins = done.last() else return 0
-  earlier = coins_chosen_for_dues(choices, done[..done.size - 1])
-  if choices.get(done.size - 1) is some(:pay_dues(_, _)) { earlier + coins } else { earlier }
+  earlier = coins_chosen_for_dues(label, choices, done[..done.size - 1])
+  if choices.get(done.size - 1) is some(:pay_dues(named, _)) and (label is none or label == named) {
+    earlier + coins
+  } else {
+    earlier
+  }
 }

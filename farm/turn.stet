@@ -2,6 +2,7 @@
 // the books what it did. An action does as much as it can of what's wanted, and returns how much.
 
 import ./deals { has_no_deals_since }
+import ./due_books { are_carried_over, are_paid_down_from, is_out_of_patience }
 import ./dues { Account, Group, Label, carry_over, open_accounts, pay_toward, put_off }
 import ./field { Field }
 import ./field_books { book_since, fields_balance, is_worked_from, one_book_changes }
@@ -35,6 +36,8 @@ pub type Turn {
   claim every pub method except [grow] {
     @weeds() + @report.days.weeding == old (@weeds() + @report.days.weeding)
   }
+  // **Dues.**
+  claim every pub method { @keeps_accounts(old self) }
   // **Fields.**
   claim every pub method except [grow] { @keeps_fields(old self) }
   claim every pub method except [sow, grow] { @sows_nothing(old self) }
@@ -272,6 +275,10 @@ pub fn Turn.rank_food_fallbacks(edit self, ranking: [FoodFallback]) -> Count {
 // The end of the week
 
 pub fn Turn.close_accounts(edit self) {
+  claim @report.dues == @accounts.map(account => account.line())
+  claim @report.dues.sum(line => line.paid) == @accounts.sum(account => account.paid)
+  claim are_carried_over(@home.dues, @accounts.map(account => account.due), @report.dues)
+
   @report.dues = @accounts.map(account => account.line())
   @home.dues = carry_over(@accounts)
 }
@@ -340,6 +347,22 @@ pub spec fn Turn.keeps_fields(self, earlier: Turn) -> Bool {
     and @report.crop_losses == earlier.report.crop_losses
 }
 
+// Since `earlier`, the dues have been paid just what the cash book says, and none that's pressing
+// has been put off.
+pub spec fn Turn.keeps_accounts(self, earlier: Turn) -> Bool {
+  are_paid_down_from(@accounts, earlier.accounts)
+    and @unbooked_dues() == earlier.unbooked_dues()
+    and (@has_put_off_nothing_pressing() or not earlier.has_put_off_nothing_pressing())
+}
+
+pub spec fn Turn.has_put_off_nothing_pressing(self) -> Bool {
+  every account in @accounts { not (account.is_put_off and is_out_of_patience(account.due)) }
+}
+
+pub spec fn Turn.unbooked_dues(self) -> Int {
+  @accounts.sum(account => account.paid) - @report.cash.dues_paid
+}
+
 pub spec fn Turn.sows_nothing(self, earlier: Turn) -> Bool {
   @home.fields.size == earlier.home.fields.size
     and every at, field in @home.fields { field.sown() == earlier.home.fields[at].sown() }
@@ -383,6 +406,10 @@ pub spec fn Turn.has_no_means(self, count: Int, chosen_weeding: Int, chosen_dues
 pub spec fn Turn.is_down_to_seed(self, chosen_weeding: Int, chosen_dues: Int) -> Bool {
   @home.food_fallbacks.find(:eat_seed) is some(rank)
     and @has_no_means(rank, chosen_weeding, chosen_dues)
+}
+
+pub spec fn Turn.could_raise(self, fallback: BillFallback) -> Bool {
+  @means(@report.days.weeding, 0).could_raise(fallback)
 }
 
 pub spec fn Turn.regains_nothing(self, earlier: Turn) -> Bool {

@@ -1,0 +1,83 @@
+// What a week's dues should come to, worked out from their terms and the player's choices. Only
+// claims use these terms.
+
+import ./bills { BillStep, ForcedSale }
+import ./dues { Account, Due, DueLine, OpenDue }
+import ./household { BillFallback }
+import ./report { Report }
+import ./week { Choice, Market }
+
+// The week's dues, old and new, in order of arrival and before their fees.
+pub spec fn all_dues(carried: [OpenDue], brought: [Due]) -> [OpenDue] {
+  carried + brought.map(due => OpenDue {
+    label: due.label,
+    owed: due.amount,
+    weeks_to_deadline: due.weeks_to_deadline,
+    late_fee: due.late_fee,
+    patience: due.patience,
+  })
+}
+
+pub spec fn fee_on(due: OpenDue) -> Int {
+  if due.owed == 0 or due.weeks_to_deadline >= 0 { 0 } else { due.late_fee }
+}
+
+pub spec fn is_out_of_patience(due: OpenDue) -> Bool {
+  due.patience is some(weeks) and due.weeks_to_deadline + weeks <= 0
+}
+
+// Its deadline hasn't come, or the player has put it off.
+pub spec fn can_wait(due: OpenDue, choices: [Choice]) -> Bool {
+  due.weeks_to_deadline > 0
+    or (choices.has(:put_off_dues(due.label)) and not is_out_of_patience(due))
+}
+
+// `next` has just the dues of which something is left, in order, on the same terms and a week on.
+pub spec fn are_carried_over(next: [OpenDue], dues: [OpenDue], lines: [DueLine]) -> Bool {
+  line = lines.last() else return next.is_empty()
+  earlier = lines[..lines.size - 1]
+  if line.left == 0 { return are_carried_over(next, dues, earlier) }
+
+  due = dues.get(earlier.size) else return false
+  carried = next.last() else return false
+  carried.label == due.label
+    and carried.owed == line.left
+    and carried.weeks_to_deadline == due.weeks_to_deadline - 1
+    and carried.late_fee == due.late_fee
+    and carried.patience == due.patience
+    and are_carried_over(next[..next.size - 1], dues, earlier)
+}
+
+// Since `earlier`, coins have only moved from what's left to what's paid.
+pub spec fn are_paid_down_from(accounts: [Account], earlier: [Account]) -> Bool {
+  accounts.size == earlier.size and every at, account in accounts {
+    account.due == earlier[at].due
+      and account.fee == earlier[at].fee
+      and account.paid + account.left == earlier[at].paid + earlier[at].left
+      and account.left <= earlier[at].left
+  }
+}
+
+// If anything was raised after the meals, `cash` is only the change from the last of it.
+pub spec fn is_only_change(
+  cash: Int,
+  steps: [BillStep],
+  sale: ForcedSale,
+  report: Report,
+  market: Market,
+) -> Bool {
+  if sale.goats > 0 { return cash < report.cash.goat_sales }
+  if sale.grain > 0 { return cash < market.grain.sell }
+
+  step = steps.last() else return true
+  is_change_from(cash, step.fallback, step.raised, market)
+}
+
+pub spec fn is_change_from(cash: Int, source: BillFallback, raised: Int, market: Market) -> Bool {
+  match source {
+    :sell_grain => cash < market.grain.sell
+    :work_for_wages => cash < market.daily_wage
+    :sell_goats => cash < raised
+    :borrow => cash <= 0
+  }
+}
