@@ -7,7 +7,7 @@ A library for a Rust game. It advances a farming household week by week, with on
     stet build --lib rust harvest.stet -o dist/rust
     cargo run --offline --manifest-path hosts/rust/Cargo.toml
 
-The demo plays one year. The family sells grain at 20 coins a kilogram to pay school fees, and later buys grain at about 50. That's still far better than the moneylender. Start from [its household](hosts/rust/src/lib.rs) to write your own.
+The demo plays one year. The family sells grain at 20 coins a kilogram to pay school fees, and later buys grain at about 50. That's still far better than the moneylender. It shows what the fees cost, and that putting them off for 24 weeks, until grain is at 36, would have been better still, despite 2,400 coins of late fees. Start from [its household](hosts/rust/src/lib.rs) to write your own.
 
 ## Call it
 
@@ -49,23 +49,26 @@ fn main() -> Result<(), stet::Error<Problem>> {
 
 | Function | What it returns |
 |-|-|
-| `advance(household, week)` | The next household, how much of each choice was done, the fallbacks that were used, and the books for grain, cash, workdays and goats |
+| `advance(household, week)` | The next household, how much of each choice was done, the fallbacks that were used, what was sold by force, and the books for grain, cash, workdays, goats and dues |
 | `later_costs(start, weeks)` | For each choice, the difference that it has made so far, found by replaying the weeks without it |
+| `due_costs(start, weeks)` | The same figures for each due that the weeks brought, found by replaying them without that one due |
 | `compare(start, played, other)` | The same figures for two whole plans, week by week, to show when a cost arrives |
 
-Amounts are whole kilograms, coins and workdays, and shares are out of 10,000. `cargo doc` describes each field. A number outside its type's range is rejected as `InvalidArgument`. `Problem::TooLarge` refuses a household with over 10^9 kg in store, 10^18 coins of cash or unpaid bills, a million goats, or 10^9 weeks of age or days of weeds.
+Amounts are whole kilograms, coins and workdays, and shares are out of 10,000. `cargo doc` describes each field. A number outside its type's range is rejected as `InvalidArgument`. `Problem::TooLarge` refuses a household with over 10^9 kg in store, 10^18 coins of cash, of unpaid bills or of dues, a million goats, or 10^9 weeks of age or days of weeds. It also refuses a due that's 2^63 weeks late, since another week couldn't be counted.
 
 A later cost leaves all the other choices as they were, so the costs of several choices don't add up. Use `compare` for a group of them. Its `cost` is only the loss of wealth, so show `hunger` and `wages` beside it: above, the family makes up its loss with six days of work. `later_costs` replays once for each choice, so its time grows with the square of a game's length.
 
-Both replay from `start`, so they don't know of any change that the game made to the household between weeks, such as a windfall or a new field. After such a change, start again from the changed household.
+A due's cost leaves the choices as they were too, so a sale that the player chose with that due in mind isn't charged to it. All that's owed on dues counts against wealth, even before the deadline. `due_costs` replays once for each due, and every week takes longer the more dues are open.
+
+All three replay from `start`, so they don't know of any change that the game made to the household between weeks, such as a windfall or a new field. After such a change, start again from the changed household.
 
 ## The order of a week
 
-1. The store ages and spoils. The week's bill and interest fall due.
+1. The store ages and spoils. The week's bill and interest fall due, late dues grow by their fees, and new dues arrive.
 2. The player's choices are carried out in order, each as far as it can be.
 3. Free days harvest any ripe crops.
 4. The family eats its spare grain, and then uses its `food_fallbacks` in order.
-5. It pays its bills from cash, and then uses its `bill_fallbacks` in order.
+5. It pays its dues and bills from cash, raising what it lacks by its `bill_fallbacks` in order. A creditor may force a sale.
 6. The days that are still free weed the fields.
 7. Crops and goats grow. Weeds that were left take part of the harvest.
 
@@ -74,6 +77,18 @@ Both replay from `start`, so they don't know of any change that the game made to
 The cash in hand is kept back until `spend_cash` comes up in the food ranking, with one exception. When `work_for_wages`, `sell_goats` or `borrow` first comes up, it frees what this week's choices of the same kind raised. Other choices count as paid from other cash first, so it frees all of that, or all that's still kept back if that's less. It then works, sells or borrows only for what the free money doesn't cover. What a sale of grain raised, and anything from an earlier week, waits for `spend_cash`.
 
 Free money that's left over can be added to by a later fallback. Meals count in the step of the fallback that bought them, and one that raises nothing new and covers nothing has no step.
+
+## Dues
+
+A week's plain `bill` waits for ever, at no cost. Its `dues` each have a label, an amount, a deadline, a late fee and perhaps some weeks of patience. The household carries a due until nothing is owed on it, and it grows by its fee at the start of every week after the deadline's. It's *pressing* from the week when its patience runs out. With no patience given, it never is.
+
+After the meals, the dues whose deadlines have come are paid with the bills, unless they're put off.
+
+1. The bill fallbacks raise what cash lacks for those dues and the plain bills together.
+2. If cash still won't cover the pressing dues, the creditor forces a sale, whatever the ranking: spare grain and then goats, the fewest that cover them, or else all. It's booked with the other sales and given in the outcome's `forced_sale`, but is in no fallback's step.
+3. Cash pays the pressing dues, then the other dues, then the plain bills. Within a group, the earliest deadline goes first, and of equals, the first to arrive.
+
+The choice `PayDues` pays toward the dues with a label in that same order, even before their deadlines or if they're put off. `PutOffDues` puts off those that aren't pressing, for this week only. Both can act on the week's new dues, and do nothing if nothing is owed on the label. `report.dues` lists each due's label, fee, payment and remainder, in order of arrival.
 
 ## What's proved
 
@@ -87,18 +102,22 @@ These hold for every call of `advance` that returns.
 - **The week's own money.** No seed is eaten while this week's wages, sales of goats or loans, of a kind that's ranked ahead of it, are still in hand and could buy a kilogram. No meal is unmet while those of any ranked kind could. Money that's raised after the meals, for a bill, doesn't count.
 - **Savings.** The food steps account for all the grain that the fallbacks bought. At each point in the ranking before `spend_cash`, the steps of the fallbacks so far have cost no more than the week raised in those ways.
 - **Rankings.** The ranking that those four rules go by is the last that the player gave. Both rankings are kept for the next week.
-- **Last resorts.** A family that ate seed ends the week with no spare grain, and nothing usable of what was ranked ahead of it. One with unmet meals has nothing usable of any ranked fallback. Days that went to weeding count as usable unless the player chose that, and so does cash that went to bills. Days that went to a harvest don't. For cash, this counts only what the week began with, since a goat sold later may leave change.
+- **Last resorts.** A family that ate seed ends the week with no spare grain, and nothing usable of what was ranked ahead of it. One with unmet meals has nothing usable of any ranked fallback. Days that went to weeding count as usable unless the player chose that, and so does cash that went to bills or dues after the meals. Days that went to a harvest don't. For cash, this counts only what the week began with, since a goat sold later may leave change.
 - **Choices.** None is carried further than the player asked, and sowing, weeding and harvesting go to the field that's named. One of which nothing was done changes nothing, unless it sets an empty reserve or ranking.
-- **No hidden deals.** What the books show as sold, bought, given, earned, borrowed or repaid is exactly what was done of the player's choices, unless a fallback that makes that kind of deal is reported.
+- **No hidden deals.** What the books show as sold, bought, given, earned, borrowed or repaid is exactly what was done of the player's choices and what's reported as sold by force, unless a fallback that makes that kind of deal is reported.
 - **Money and goats.** Cash, debt, unpaid bills and the herd change by exactly what the books say. Grain is bought and sold at the week's prices. The family gets no more grain, goats, paid work or credit than the week offers, and cuts no more meals than it's willing to.
+- **Dues.** Each due, old or new, is listed in order, and gets its fee just when it's late and still owed. Every coin of it and its fee is paid or left. The payments add up to the cash book's line, and the household carries just those with something left, on the same terms and a week on.
+- **Deadlines.** A due whose deadline hasn't come, or that's put off, is paid no more than the player chose to pay toward its label. Nor is money raised and kept for it: a family that raised any after its meals ends with less cash than the last kilogram, day, borrowed coin or sale of goats brought. For goats that were sold by force, that limit is all the week's sales of goats.
+- **Forced sales.** There's one only if cash doesn't cover the pressing dues, and nothing is left of any ranked bill fallback. It takes the fewest kilograms that cover them, and goats only if all the spare grain doesn't.
 - **Refusals.** `advance` fails only for a field that doesn't exist, more seed than the store holds, or a household that's over the limits above.
 
 **Checked on every call:** no amount of grain, cash or days goes below zero, and nothing overflows. A breach would end the call with an error.
 
 **Only tested, against plain models:**
-- Later costs and comparisons. Nothing about them is proved. Their model has its own sums, but plays its weeks with `advance`.
+- Later costs, the costs of dues, and comparisons. Nothing about them is proved. Their model has its own sums, but plays its weeks with `advance`.
 - That each choice is carried as far as it can be, and that a fallback raises no more once the free money is enough.
 - The order in which the fallbacks and the fields are taken, how bills are raised, which goats are sold, and the amount in each step that's reported.
+- That dues are paid as far as cash goes, and in what order. That no more goats are sold for them than are needed, and what's reported as done of putting them off.
 - That a fallback which isn't ranked is never used. Only for the seed is that proved.
 - How weeds grow and what they take, when a crop ripens, and the rate of interest.
 
