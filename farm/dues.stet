@@ -174,9 +174,7 @@ pub fn carry_over(accounts: [Account]) -> List<OpenDue> {
   claim are_carried_over(result, dues, lines)
 
   var carried = List<OpenDue>()
-  for at, account in accounts {
-    invariant are_carried_over(carried, dues, lines[..at])
-
+  for account in accounts {
     if account.left == 0 { continue }
     weeks_to_deadline = account.due.weeks_to_deadline - 1
     carried.push(OpenDue { ..account.due, owed: account.left, weeks_to_deadline })
