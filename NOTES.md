@@ -1,12 +1,12 @@
 # Notes
 
 ## Open questions
-- **Should a creditor leave the grain, if a goat has to be sold anyway?** It doesn't, as the ticket's fifth case requires. All the spare grain goes first, even when the goat alone would have covered the due, so the family may start the next week with coins and no food.
+- **May a landlord take the reserved seed?** Not today. The ticket says that rent is handed over "from the store" and counts as given, but doesn't name the seed, which rule 3 says is never given away. So rent takes only spare grain, and a family may be charged for rent while it still holds its seed.
 
 ## Rules that must always hold
 1. **Grain.** Every kilogram of grain is stored, eaten, sown, sold, given or lost. In a field, it stands, is harvested, or is reported as lost.
 2. **Workdays.** A workday spent earning wages cannot also weed a field, or do any other job. Sowing and harvesting take the days that their kilograms need.
-3. **Seed.** Reserved seed is eaten only after every fallback that the player ranked ahead of it is exhausted. It's never sold or given away. A new reserve or a new ranking applies at once.
+3. **Seed.** Reserved seed is eaten only after every fallback that the player ranked ahead of it is exhausted. It's never sold or given away, even as rent. A new reserve or a new ranking applies at once.
 4. **Money.** Every coin is accounted for, and the family never spends what it doesn't have.
 5. **Hunger.** Nobody goes hungry while there's spare grain, or a ranked fallback that could still help.
 6. **Hindsight.** A choice is blamed only for what would have gone differently without it.
@@ -15,6 +15,8 @@
 9. **Dues.** Every coin of a due and its fees is either paid or still owed.
 10. **Deadlines.** Unless the player chooses to pay it, nothing is paid, sold, earned or borrowed for a due before its deadline, or while it's put off.
 11. **Forced sales.** A creditor forces a sale only for a pressing due, and only once the ranked fallbacks have failed to cover it.
+12. **Rent.** Every kilogram of a week's rent is either handed over or charged for, and never both.
+13. **Meals before rent.** A week's rent takes nothing from that week's meals.
 
 ## Other rules
 - The oldest grain is used first. Grain that's bought counts as fresh.
@@ -33,7 +35,9 @@
 - A payment that the player chooses comes before the meals, and takes only the cash in hand. No fallback raises money for it.
 - Putting off a due doesn't set cash aside for it. That cash can go to other dues and to plain bills.
 - The limit on dues applies to the household that's passed in, before the week's fees and new dues.
-- Selling grain for a bill or a due, even by force, may take all but the seed, including what next week's meals would have needed.
+- Rent, or selling grain for a bill or a due, even by force, may take all but the seed, including what next week's meals would have needed.
+- A forced sale takes grain before goats, even when a goat alone would have covered the due.
+- Rent takes its grain even ahead of a pressing due, whose creditor may then force the sale of a goat.
 - Interest is rounded up. A loan is repaid only when the player chooses.
 - Meals that are cut weaken the family as much as meals that are unmet, for one week. Nobody dies.
 - `later_costs` and `due_costs` fail with `TooLarge` if the household would have passed a limit without one of the choices or dues.
