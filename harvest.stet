@@ -244,6 +244,7 @@ export fn advance(household: Household, week: Week) -> Outcome fails Problem {
   spec after_choices = turn.accounts
   harvest_fields(edit turn)
   food_steps = feed(edit turn)
+  turn.pay_rent()
   prove turn.accounts == after_choices and turn.unbooked_dues() == 0
   (bill_steps, forced_sale) = settle_bills(edit turn)
   prove turn.accounts.map(account => account.due) == dues

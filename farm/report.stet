@@ -19,6 +19,7 @@ pub data Report {
   crop_losses: List<CropLoss> = [],
   // The week's dues, old and new, in order of arrival.
   dues: List<DueLine> = [],
+  rent: RentBook = RentBook {},
 }
 
 // The books show no more than the week had to offer, and at its prices.
@@ -42,6 +43,7 @@ pub data GrainBook {
   eaten: Kg = 0,
   sown: Kg = 0,
   sold: Kg = 0,
+  // Given away by choice, or handed over as rent.
   given: Kg = 0,
   // Spoiled in the store.
   lost: Kg = 0,
@@ -60,7 +62,7 @@ pub data CashBook {
   grain_purchases: Money = 0,
   goat_purchases: Money = 0,
   repaid: Money = 0,
-  // Plain bills and interest.
+  // Plain bills, interest and charges for rent.
   bills_paid: Money = 0,
   // Dues and their fees, whether paid by choice or with the bills.
   dues_paid: Money = 0,
@@ -93,6 +95,14 @@ pub spec fn DayBook.total(self) -> Int {
 pub data GoatBook { born: Count = 0, bought: Count = 0, sold: Count = 0, died: Count = 0 }
 
 pub spec fn GoatBook.net(self) -> Int { @born + @bought - (@sold + @died) }
+
+// How the week's rent was met.
+pub data RentBook {
+  // The grain book counts this as given.
+  handed_over: Kg = 0,
+  // What was added to the plain bills for the rest.
+  charged: Money = 0,
+}
 
 // The part of the week's meals that wasn't eaten.
 pub data Hunger {

@@ -90,6 +90,15 @@ pub fn Turn.give_grain(edit self, wanted: Kg) -> Kg {
   kg
 }
 
+// Rent counts as given, so it never takes the seed.
+pub fn Turn.pay_rent(edit self) {
+  kg = @give_grain(@week.rent)
+  charge = (@week.rent - kg) * @week.market.grain.buy
+  @home.unpaid_bills += charge
+  @report.rent.handed_over += kg
+  @report.rent.charged += charge
+}
+
 // Work. Each job moves days out of `idle`, so none can be used twice.
 
 pub fn Turn.work_for_wages(edit self, wanted: Days) -> Days {

@@ -13,6 +13,9 @@ pub data Week {
   bill: Sum = 0,
   // The bills with a deadline that arrive this week, such as school fees.
   dues: List<Due> = [],
+  // The grain that the landlord asks for after the meals. What the spare grain doesn't cover joins
+  // the plain bills, at the price that the family pays for grain this week.
+  rent: Load = 0,
   // The most grain that relatives would give this week, if they were asked.
   kin_grain: Load = 0,
   // These are carried out in order, each as far as it can be.

@@ -78,6 +78,7 @@ fn week(number: i64) -> Week {
         season: season(number),
         bill: if is_fees_week { 0 } else { 100 },
         dues: if is_fees_week { vec![school_fees()] } else { vec![] },
+        rent: 0,
         kin_grain: 2,
         choices: match number {
             0 => vec![Choice::ReserveSeed(40), Choice::GiveGrain(50)],

@@ -25,6 +25,15 @@ fn a_week_returns_the_household_and_its_books() {
 }
 
 #[test]
+fn the_largest_rent_is_charged_at_the_highest_price() {
+    let mut week = week(Prices { buy: 1_000_000_000, sell: 20 }, vec![]);
+    week.family.food = 0;
+    week.rent = 1_000_000;
+    let outcome = advance(&household(100), &week).unwrap();
+    assert_eq!(outcome.report.rent, RentBook { handed_over: 100, charged: 999_900_000_000_000 });
+}
+
+#[test]
 fn an_impossible_household_is_a_failure() {
     let mut home = household(5);
     home.store.seed = 6;
@@ -37,7 +46,8 @@ fn an_impossible_household_is_a_failure() {
 fn a_number_out_of_range_is_rejected() {
     let free_grain = week(Prices { buy: 0, sell: 20 }, vec![]);
     let negative_sale = week(CHEAP, vec![Choice::SellGrain(-1)]);
-    for bad in [free_grain, negative_sale] {
+    let with_rent = |rent| Week { rent, ..week(CHEAP, vec![]) };
+    for bad in [free_grain, negative_sale, with_rent(-1), with_rent(1_000_001)] {
         let Err(stet::Error::Call(error)) = advance(&household(100), &bad) else {
             panic!("{bad:?} wasn't rejected");
         };
