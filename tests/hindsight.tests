@@ -273,6 +273,7 @@ fn Terms.due(self) -> Due {
 type HardWeek {
   choices: Choices,
   dues: Dues,
+  rent: Few,
   workdays: Few,
   price: Few,
   on_sale: Few,
@@ -284,6 +285,7 @@ type HardWeeks = List<HardWeek> where it.size <= 6
 fn HardWeek.week(self) -> Week {
   var week = busy_week(@choices)
   week.dues = @dues.map(terms => terms.due())
+  week.rent = @rent
   week.family = Family { food: 40, workdays: @workdays, can_cut: 7, hunger_toll: 5000 }
   week.market.grain = Prices { buy: 30 + @price, sell: 20 + @price }
   week.market.goats.sell += @price

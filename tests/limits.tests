@@ -120,6 +120,13 @@ test "trading goats back and forth stops when the market has none left" {
   expect advance(largest_household(), week).done[..5] == [million, million, million, 0, 0]
 }
 
+test "the largest rent can be charged on top of the largest bills" {
+  outcome = advance(largest_household(), Week { ..largest_week(), rent: million })
+  expect outcome.report.rent.charged == million * billion
+  expect outcome.report.cash.bills_paid
+    == billion * billion + million * billion + 2 * million * million
+}
+
 test "bills that are too large to add to are refused" {
   home = Household { ..largest_household(), unpaid_bills: everything - 3 }
   expect advance(home, largest_week()) fails :too_large

@@ -1,5 +1,5 @@
-// Compares a week's trades, fallbacks and dues with a plain model, which goes one kilogram or one
-// coin at a time.
+// Compares a week's trades, fallbacks, rent and dues with a plain model, which goes one kilogram or
+// one coin at a time.
 
 import ../harvest { advance }
 import ../farm/bills { BillStep, ForcedSale }
@@ -8,6 +8,7 @@ import ../farm/field { Crop, Field }
 import ../farm/herd { Breed, Herd }
 import ../farm/household { BillFallback, FoodFallback, Household }
 import ../farm/meals { FoodStep }
+import ../farm/report { RentBook }
 import ../farm/week { Choice, Family, Market, Prices, Week }
 import ./village { herd_of, home_with, millet }
 
@@ -285,6 +286,7 @@ fn expect_agreement(
   for_food: [FoodFallback],
   for_bills: [BillFallback],
   dues: [Terms] = [],
+  rent: Many = 0,
 ) {
   carried = dues.filter(due => due.age > 0)
   brought = dues.filter(due => due.age == 0)
@@ -313,7 +315,17 @@ fn expect_agreement(
     if model != before { food_steps.push(FoodStep { fallback, covered }) }
   }
 
-  demanded = setup.bill + model.dues.filter(due => due.counts()).sum(due => due.line.left)
+  var rent_book = RentBook {}
+  for _ in 0..rent {
+    if use_one(edit model.spare) {
+      rent_book.handed_over += 1
+    } else {
+      rent_book.charged += setup.buy
+    }
+  }
+
+  bills = setup.bill + rent_book.charged
+  demanded = bills + model.dues.filter(due => due.counts()).sum(due => due.line.left)
   var bill_steps = List<BillStep>()
   for fallback in for_bills {
     cash = model.cash
@@ -333,7 +345,7 @@ fn expect_agreement(
   }
 
   start = Household { ..setup.household(), dues: carried.map(due => due.carried(due.amount, 0)) }
-  var week = Week { ..setup.week(), dues: brought.map(due => due.brought()) }
+  var week = Week { ..setup.week(), dues: brought.map(due => due.brought()), rent }
   week.choices = trades.map(((trade, amount)) => choice_for(trade, amount))
   week.choices += [:rank_food_fallbacks(for_food), :rank_bill_fallbacks(for_bills)]
   outcome = advance(start, week)
@@ -342,13 +354,13 @@ fn expect_agreement(
 
   expect outcome.done.map(amount => Int(amount)) == done + [for_food.size, for_bills.size]
   expect outcome.food_steps == food_steps and outcome.bill_steps == bill_steps
-  expect outcome.forced_sale == forced_sale
+  expect outcome.forced_sale == forced_sale and report.rent == rent_book
   expect report.dues == model.dues.map(due => due.line) and home.dues == still_owed
   expect report.cash.dues_paid == model.dues.sum(due => due.line.paid)
   expect report.hunger.unmet == short and report.hunger.cut == setup.can_cut - model.can_cut
   expect home.store.seed == model.seed and home.store.total() == model.spare + model.seed
-  expect home.cash == max(model.cash - setup.bill, 0)
-  expect home.unpaid_bills == max(setup.bill - model.cash, 0)
+  expect home.cash == max(model.cash - bills, 0)
+  expect home.unpaid_bills == max(bills - model.cash, 0)
   expect home.debt == setup.credit - model.credit
   expect home.herd.goats.size == model.goat_kgs.size
   expect report.grain.received == setup.kin - model.kin
@@ -386,4 +398,36 @@ test "dues, and the choices and sales that they bring, agree with the model" (
   food = each(0, setup.food)
   ranking = for_bills.first_items(each(0, 1, for_bills.size))
   expect_agreement(Setup { ..setup, food }, trades, for_food, ranking, dues)
+}
+
+test "rent, and what's raised for its charge, agree with the model" (
+  setup: Setup,
+  rent: Many,
+  dues: FewDues,
+  trades: List<(Trade, Few)>,
+  for_food: List<FoodFallback>,
+  for_bills: List<BillFallback>,
+) {
+  // The landlord only finds grain if the meals have left some.
+  food = each(0, setup.food)
+  expect_agreement(Setup { ..setup, food }, trades, for_food, for_bills, dues, rent)
+}
+
+test "a tenant's meals are just what an owner's would be" (
+  setup: Setup,
+  rent: Many,
+  trades: List<(Trade, Few)>,
+  for_food: List<FoodFallback>,
+) {
+  start = Household { ..setup.household(), food_fallbacks: for_food }
+  week = Week {
+    ..setup.week(),
+    choices: trades.map(((trade, amount)) => choice_for(trade, amount)),
+  }
+
+  owner = advance(start, week)
+  tenant = advance(start, Week { ..week, rent })
+  expect tenant.food_steps == owner.food_steps and tenant.report.hunger == owner.report.hunger
+  expect tenant.report.grain.eaten == owner.report.grain.eaten
+  expect tenant.report.seed_eaten == owner.report.seed_eaten
 }
