@@ -3,6 +3,7 @@
 import ./farm/bills { BillStep, ForcedSale, settle_bills }
 import ./farm/deals {
   Deal, booked, chosen, forced, has_no_deals_since, is_in_bill_steps, is_in_food_steps, is_made_by,
+  taken_as_rent,
 }
 import ./farm/due_books {
   all_dues, are_carried_over, can_wait, fee_on, is_only_change, is_out_of_patience,
@@ -67,11 +68,13 @@ export fn advance(household: Household, week: Week) -> Outcome fails Problem {
   }
 
   // Nothing is sold, bought, given, earned, borrowed or repaid behind the player's back. It was
-  // chosen or reported as forced, or else it's the work of a fallback that's reported.
+  // chosen, or reported as forced or as rent, or else it's the work of a fallback that's reported.
   claim if succeeds {
     every deal: Deal {
       booked(deal, result.report)
-          == chosen(deal, week.choices, result.done) + forced(deal, result.forced_sale)
+          == chosen(deal, week.choices, result.done)
+            + forced(deal, result.forced_sale)
+            + taken_as_rent(deal, result.report.rent)
         or is_in_food_steps(deal, result.food_steps)
         or is_in_bill_steps(deal, result.bill_steps)
     }
@@ -176,7 +179,7 @@ export fn advance(household: Household, week: Week) -> Outcome fails Problem {
       and result.household.debt
         == household.debt + result.report.cash.borrowed - result.report.cash.repaid
       and result.household.unpaid_bills + result.report.cash.bills_paid
-        == household.unpaid_bills + week.bill + result.report.interest
+        == household.unpaid_bills + week.bill + result.report.interest + result.report.rent.charged
   }
 
   claim if succeeds {

@@ -4,7 +4,7 @@
 import ./bills { BillStep, ForcedSale }
 import ./household { BillFallback, FoodFallback }
 import ./meals { FoodStep }
-import ./report { Report }
+import ./report { RentBook, Report }
 import ./units { Count }
 import ./week { Choice }
 
@@ -63,6 +63,11 @@ pub spec fn forced(deal: Deal, sale: ForcedSale) -> Int {
     :sell_goats => sale.goats
     else => 0
   }
+}
+
+// How much of the deal went to the landlord.
+pub spec fn taken_as_rent(deal: Deal, rent: RentBook) -> Int {
+  if deal is :give_grain { rent.handed_over } else { 0 }
 }
 
 pub spec fn finds_food(deal: Deal, fallback: FoodFallback) -> Bool {

@@ -449,7 +449,7 @@ pub spec fn Turn.opening_debt(self) -> Int {
 }
 
 pub spec fn Turn.billed(self) -> Int {
-  @home.unpaid_bills + @report.cash.bills_paid - @report.interest
+  @home.unpaid_bills + @report.cash.bills_paid - @report.interest - @report.rent.charged
 }
 
 pub spec fn Turn.unearned_wages(self) -> Int {
