@@ -229,6 +229,30 @@ export fn advance(household: Household, week: Week) -> Outcome fails Problem {
       and every fallback in result.household.bill_fallbacks { not means.could_raise(fallback) }
   }
 
+  // **Rent.** Each kilogram is handed over, or else charged at the price that the family pays.
+  claim if succeeds {
+    rent = result.report.rent
+    rent.handed_over <= week.rent
+      and rent.charged == (week.rent - rent.handed_over) * week.market.grain.buy
+  }
+
+  // A family isn't charged for grain that it had to spare, and then kept or sold for its bills.
+  claim if succeeds and result.report.rent.charged > 0 {
+    result.household.store.held() == result.household.store.seed
+      and result.report.grain.sold == chosen(:sell_grain, week.choices, result.done)
+  }
+
+  // **Meals before rent.** The landlord gets grain only from a family that ate in full, with no
+  // need of its seed or any other fallback.
+  claim if succeeds and result.report.rent.handed_over > 0 {
+    result.report.grain.eaten == week.family.food
+      and result.report.seed_eaten == 0
+      and result.food_steps.is_empty()
+  }
+
+  // Nor can the charge take the meals' money, since they're over before it's made.
+  claim before Turn.pay_rent(turn) { turn.has_reported_meals() and turn.report.rent.charged == 0 }
+
   // **Limits and prices.**
   claim if succeeds {
     result.report.keeps_to(week)

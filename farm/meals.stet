@@ -71,6 +71,13 @@ pub fn feed(edit turn: Turn) -> List<FoodStep> {
     booked(deal, turn.report) == booked(deal, old turn.report) or is_in_food_steps(deal, result)
   }
 
+  // Spare grain is left only if it covered the meals by itself.
+  claim if turn.home.store.held() > turn.home.store.seed {
+    result.is_empty()
+      and not turn.is_short()
+      and turn.report.hunger.cut == old turn.report.hunger.cut
+  }
+
   // No seed is eaten, and no meal is unmet, while money that was raised in a way that's ranked
   // ahead of that could buy a kilogram.
   claim before Turn.eat_seed(now) {
