@@ -8,7 +8,7 @@ import ./field { Field }
 import ./field_books { book_since, fields_balance, is_worked_from, one_book_changes }
 import ./household { BillFallback, FoodFallback, Household }
 import ./means { Means, means_left }
-import ./report { DayBook, Report }
+import ./report { DayBook, RentBook, Report }
 import ./units { Count, Days, Kg, Money, whole }
 import ./week { Week }
 
@@ -45,6 +45,8 @@ pub type Turn {
 
 // Opens the week's books. Its bill and dues arrive, and last week's hunger takes its workdays.
 pub fn Turn.new(take home: Household, week: Week) -> Turn {
+  claim result.has_balanced_fields()
+
   home.unpaid_bills += week.bill
   too_weak = week.family.workdays * home.weakness / whole
   days = DayBook { too_weak, idle: week.family.workdays - too_weak }
@@ -92,6 +94,10 @@ pub fn Turn.give_grain(edit self, wanted: Kg) -> Kg {
 
 // Rent counts as given, so it never takes the seed.
 pub fn Turn.pay_rent(edit self) {
+  claim if old @report.rent == RentBook {} {
+    @report.rent.charged == (@week.rent - @report.rent.handed_over) * @week.market.grain.buy
+  }
+
   kg = @give_grain(@week.rent)
   charge = (@week.rent - kg) * @week.market.grain.buy
   @home.unpaid_bills += charge
