@@ -49,7 +49,7 @@ fn main() -> Result<(), stet::Error<Problem>> {
 
 | Function | What it returns |
 |-|-|
-| `advance(household, week)` | The next household, how much of each choice was done, the fallbacks that were used, what was sold by force, and the books for grain, cash, workdays, goats and dues |
+| `advance(household, week)` | The next household, how much of each choice was done, the fallbacks that were used, what was sold by force, and the books for grain, cash, workdays, goats, dues and rent |
 | `later_costs(start, weeks)` | For each choice, the difference that it has made so far, found by replaying the weeks without it |
 | `due_costs(start, weeks)` | The same figures for each due that the weeks brought, found by replaying them without that one due |
 | `compare(start, played, other)` | The same figures for two whole plans, week by week, to show when a cost arrives |
@@ -68,15 +68,22 @@ All three replay from `start`, so they don't know of any change that the game ma
 2. The player's choices are carried out in order, each as far as it can be.
 3. Free days harvest any ripe crops.
 4. The family eats its spare grain, and then uses its `food_fallbacks` in order.
-5. It pays its dues and bills from cash, raising what it lacks by its `bill_fallbacks` in order. A creditor may force a sale.
-6. The days that are still free weed the fields.
-7. Crops and goats grow. Weeds that were left take part of the harvest.
+5. The landlord takes the week's rent from the spare grain, and charges for the rest.
+6. The family pays its dues and bills from cash, raising what it lacks by its `bill_fallbacks` in order. A creditor may force a sale.
+7. The days that are still free weed the fields.
+8. Crops and goats grow. Weeds that were left take part of the harvest.
 
 ## Which cash buys meals
 
 The cash in hand is kept back until `spend_cash` comes up in the food ranking, with one exception. When `work_for_wages`, `sell_goats` or `borrow` first comes up, it frees what this week's choices of the same kind raised. Other choices count as paid from other cash first, so it frees all of that, or all that's still kept back if that's less. It then works, sells or borrows only for what the free money doesn't cover. What a sale of grain raised, and anything from an earlier week, waits for `spend_cash`.
 
 Free money that's left over can be added to by a later fallback. Meals count in the step of the fallback that bought them, and one that raises nothing new and covers nothing has no step.
+
+## Rent
+
+A week's `rent` is from 0 to 1,000,000 kg, and is 0 unless the game gives one. It's handed over after the meals, oldest grain first, and can include what was harvested or bought that week. The grain book counts it as given. Like any gift, it never takes the reserved seed, so a player who wants to pay with that has to release it. The player can't put rent off, and no fallback finds grain for it.
+
+Each kilogram that isn't handed over is charged at the week's buying price, even if the market has no grain. The charge joins the plain bills at once, and is paid or waits as they do. No rent is carried over in grain. `report.rent` has the kilograms that were `handed_over`, and the coins that were `charged`.
 
 ## Dues
 
@@ -104,12 +111,14 @@ These hold for every call of `advance` that returns.
 - **Rankings.** The ranking that those four rules go by is the last that the player gave. Both rankings are kept for the next week.
 - **Last resorts.** A family that ate seed ends the week with no spare grain, and nothing usable of what was ranked ahead of it. One with unmet meals has nothing usable of any ranked fallback. Days that went to weeding count as usable unless the player chose that, and so does cash that went to bills or dues after the meals. Days that went to a harvest don't. For cash, this counts only what the week began with, since a goat sold later may leave change.
 - **Choices.** None is carried further than the player asked, and sowing, weeding and harvesting go to the field that's named. One of which nothing was done changes nothing, unless it sets an empty reserve or ranking.
-- **No hidden deals.** What the books show as sold, bought, given, earned, borrowed or repaid is exactly what was done of the player's choices and what's reported as sold by force, unless a fallback that makes that kind of deal is reported.
+- **No hidden deals.** What the books show as sold, bought, given, earned, borrowed or repaid is exactly what was done of the player's choices and what's reported as sold by force or handed over as rent, unless a fallback that makes that kind of deal is reported.
 - **Money and goats.** Cash, debt, unpaid bills and the herd change by exactly what the books say. Grain is bought and sold at the week's prices. The family gets no more grain, goats, paid work or credit than the week offers, and cuts no more meals than it's willing to.
 - **Dues.** Each due, old or new, is listed in order, and gets its fee just when it's late and still owed. Every coin of it and its fee is paid or left. The payments add up to the cash book's line, and the household carries just those with something left, on the same terms and a week on.
 - **Deadlines.** A due whose deadline hasn't come, or that's put off, is paid no more than the player chose to pay toward its label. Nor is money raised and kept for it: a family that raised any after its meals ends with less cash than the last kilogram, day, borrowed coin or sale of goats brought. For goats that were sold by force, that limit is all the week's sales of goats.
 - **Forced sales.** There's one only if cash doesn't cover the pressing dues, and nothing is left of any ranked bill fallback. It takes the fewest kilograms that cover them, and goats only if all the spare grain doesn't.
-- **Refusals.** `advance` fails only for a field that doesn't exist, more seed than the store holds, or a household that's over the limits above.
+- **Rent.** Each kilogram is either handed over or charged for at the week's buying price, and never both. A family that's charged ends the week with no spare grain, and has sold none but what the player chose to.
+- **Meals before rent.** The meals are over before rent is taken or charged. Grain is handed over only by a family that ate in full, with no seed eaten and no food fallback reported.
+ `advance` fails only for a field that doesn't exist, more seed than the store holds, or a household that's over the limits above.
 
 **Checked on every call:** no amount of grain, cash or days goes below zero, and nothing overflows. A breach would end the call with an error.
 
@@ -118,6 +127,7 @@ These hold for every call of `advance` that returns.
 - That each choice is carried as far as it can be, and that a fallback raises no more once the free money is enough.
 - The order in which the fallbacks and the fields are taken, how bills are raised, which goats are sold, and the amount in each step that's reported.
 - That dues are paid as far as cash goes, and in what order. That no more goats are sold for them than are needed, and what's reported as done of putting them off.
+- That rent comes before any money is raised for bills and dues, and that its charge is raised and paid with the plain bills. That a week's meals are exactly those of the same week without rent.
 - That a fallback which isn't ranked is never used. Only for the seed is that proved.
 - How weeds grow and what they take, when a crop ripens, and the rate of interest.
 
