@@ -74,15 +74,18 @@ fn take_oldest(edit lots: List<Lot>, kg: Kg) {
   claim lots.sum(lot => lot.kg) == (old lots).sum(lot => lot.kg) - kg
   claim kg > 0 or lots == old lots
 
-  var left = kg
+  var left = kg, emptied = 0
   while left > 0 {
     invariant lots.sum(lot => lot.kg) - left == (old lots).sum(lot => lot.kg) - kg
+    invariant 0 <= emptied <= lots.size and lots[..emptied].sum(lot => lot.kg) == 0
 
-    taken = min(left, lots[0].kg)
-    lots[0].kg -= taken
+    taken = min(left, lots[emptied].kg)
+    lots[emptied].kg -= taken
     left -= taken
-    if lots[0].kg == 0 { _ = lots.remove(0) }
+    if lots[emptied].kg == 0 { emptied += 1 }
   }
+
+  lots.remove_range(0, emptied)
 }
 
 // Ages the grain by a week, and returns how much was lost. The family picks its seed from what's

@@ -127,6 +127,14 @@ test "the largest rent can be charged on top of the largest bills" {
     == billion * billion + million * billion + 2 * million * million
 }
 
+test "the largest rent can be handed over from the smallest lots" {
+  var home = home_with(0)
+  home.store.lots = List.filled(million + 21, Lot { kg: 1 })
+  outcome = advance(home, Week { ..week_with([]), rent: million })
+  expect outcome.report.rent.handed_over == million
+  expect outcome.household.store.lots == [Lot { kg: 1, weeks_old: 1 }]
+}
+
 test "bills that are too large to add to are refused" {
   home = Household { ..largest_household(), unpaid_bills: everything - 3 }
   expect advance(home, largest_week()) fails :too_large
