@@ -36,12 +36,15 @@ pub fn settle_bills(edit turn: Turn) -> (List<BillStep>, ForcedSale) {
   demanded = as_target(owed_on(turn.accounts, :payable) + turn.home.unpaid_bills)
   var steps = List<BillStep>()
   for rank, fallback in copy turn.home.bill_fallbacks {
+    // Each deal that's made here has a step to show for it.
     invariant every deal: Deal {
       booked(deal, turn.report) == booked(deal, old turn.report) or is_in_bill_steps(deal, steps)
     }
 
     invariant turn.home.cash >= demanded
       or every tried in turn.home.bill_fallbacks[..rank] { not turn.could_raise(tried) }
+
+    // Any cash beyond what's demanded is change from the last step.
     invariant if steps.last() is some(step) {
       is_change_from(turn.home.cash - demanded, step.fallback, step.raised, turn.week.market)
     }
