@@ -99,36 +99,38 @@ The choice `PayDues` pays toward the dues with a label in that same order, even 
 
 ## What's proved
 
-These hold for every call of `advance` that returns.
+These hold for every call of `advance` that returns. *Spare* grain is what isn't reserved as seed. The reserve is a number of kilograms, and not any particular lot. A fallback is *exhausted* when none of it is left or, for meals, when it can't buy another kilogram this week.
 
-- **Grain.** The store changes by exactly what was harvested, bought and received, less what was eaten, sown, sold, given and lost. It loses the share that its age and the season give, to within a kilogram, however it's divided into lots.
+- **Grain.** The store changes by exactly what was harvested, bought and received, less what was eaten, sown, sold, given and lost. It loses the share that its lots' ages and the season give, to within a kilogram.
 - **Fields.** What stands in a field changes by exactly the yield of what was sown there, less what was harvested and what's reported as lost. Only grain that was ripe is harvested, and all of that reaches the store. The weather is blamed for exactly its share.
-- **Workdays.** Each of the family's days is booked exactly once, and none is too weak to work after a week of full meals. Wages are paid only for days that are booked to wages, and weeding clears only as many days of weeds as are booked to it. Sowing and harvesting take exactly the days that each field's kilograms need. No day is idle while weeds take a crop, or a crop that was ripe waits.
-- **Seed.** It's eaten only if that's ranked, the spare grain is gone, and each fallback ahead of it is exhausted at that moment. Otherwise it leaves the reserve only by being sown, by spoiling when there's no other grain, or by the player's setting a new reserve. A new reserve is what the player asked for, or else the whole store, and it's kept in the same way from that choice on.
+- **Workdays.** Each of the family's days is booked exactly once, and none is lost to weakness after a week of full meals. Wages are paid only for days that are booked to wages, and weeding clears only as many days of weeds as are booked to it. Sowing and harvesting take exactly the days that each field's kilograms need. No day is idle while weeds take a crop, or a crop that was ripe waits.
+- **Seed.** It's eaten only if that's ranked, the spare grain is gone, and each fallback ahead of it is exhausted. Otherwise it leaves the reserve only by being sown, by spoiling when there's no other grain, or by the player's setting a new reserve. A new reserve applies at once, and is what the player asked for, or the whole store if that's less.
 - **Hunger.** Each kilogram of the week's meals is reported as eaten, cut or unmet. None is unmet while there's spare grain, or a ranked fallback that isn't exhausted.
 - **The week's own money.** No seed is eaten while this week's wages, sales of goats or loans, of a kind that's ranked ahead of it, are still in hand and could buy a kilogram. No meal is unmet while those of any ranked kind could. Money that's raised after the meals, for a bill, doesn't count.
-- **Savings.** The food steps account for all the grain that the fallbacks bought. At each point in the ranking before `spend_cash`, the steps of the fallbacks so far have cost no more than the week raised in those ways.
-- **Rankings.** The ranking that those four rules go by is the last that the player gave. Both rankings are kept for the next week.
-- **Last resorts.** A family that ate seed ends the week with no spare grain, and nothing usable of what was ranked ahead of it. One with unmet meals has nothing usable of any ranked fallback. Days that went to weeding count as usable unless the player chose that, and so does cash that went to bills or dues after the meals. Days that went to a harvest don't. For cash, this counts only what the week began with, since a goat sold later may leave change.
-- **Choices.** None is carried further than the player asked, and sowing, weeding and harvesting go to the field that's named. One of which nothing was done changes nothing, unless it sets an empty reserve or ranking.
-- **No hidden deals.** What the books show as sold, bought, given, earned, borrowed or repaid is exactly what was done of the player's choices and what's reported as sold by force or handed over as rent, unless a fallback that makes that kind of deal is reported.
-- **Money and goats.** Cash, debt, unpaid bills and the herd change by exactly what the books say. Grain is bought and sold at the week's prices. The family gets no more grain, goats, paid work or credit than the week offers, and cuts no more meals than it's willing to.
-- **Dues.** Each due, old or new, is listed in order, and gets its fee just when it's late and still owed. Every coin of it and its fee is paid or left. The payments add up to the cash book's line, and the household carries just those with something left, on the same terms and a week on.
-- **Deadlines.** A due whose deadline hasn't come, or that's put off, is paid no more than the player chose to pay toward its label. Nor is money raised and kept for it: a family that raised any after its meals ends with less cash than the last kilogram, day, borrowed coin or sale of goats brought. For goats that were sold by force, that limit is all the week's sales of goats.
-- **Forced sales.** There's one only if cash doesn't cover the pressing dues, and nothing is left of any ranked bill fallback. It takes the fewest kilograms that cover them, and goats only if all the spare grain doesn't.
+- **Savings.** Until `spend_cash` comes up, meals cost no more than the week raised in the ways that have come up so far. The food steps account for all the grain that the fallbacks bought.
+- **Rankings.** The four rules above go by the last ranking that the player gave. Both rankings are kept for the next week.
+- **Last resorts.** A family that ate seed ends the week with no spare grain, and with all that was ranked ahead of the seed still exhausted. If meals were unmet, that goes for every ranked fallback. Days or cash that went to weeding, bills or dues count as unused here, unless the player chose that. Only the cash that the week began with is counted, since a later sale may leave change.
+- **Choices.** None is carried further than the player asked, and sowing, weeding and harvesting go to the field that's named. If nothing was done of a choice, it changes nothing, unless it sets an empty reserve or ranking.
+- **No hidden deals.** The books show just the sales, purchases, gifts, paid work, loans and repayments that the player chose, plus the forced sales and rent that are reported. They can differ only if a fallback that makes that kind of deal is reported.
+- **Money and goats.** Cash, debt, unpaid bills and the number of goats change by exactly what the books say. Grain is bought and sold at the week's prices. The family gets no more grain, goats, paid work or credit than the week offers, and cuts no more meals than it's willing to.
+- **Dues.** Each due, old or new, is listed in order, and gets its fee just when it's late and still owed. Every coin of it and its fee is paid or left. The payments add up to the cash book's line. A due is carried to the next week, on the same terms, just when something is left of it.
+- **Deadlines.** Unless the player chooses to pay it, nothing is paid or raised for a due before its deadline, or while it's put off. That's proved for what's paid, but only in part for what's raised: a family that raised money after its meals ends with less cash than the last kilogram, workday or borrowed coin brought. If it sold goats last, the limit is what the goats brought, however many were sold.
+- **Forced sales.** There's one only if cash doesn't cover the pressing dues, and every ranked bill fallback is exhausted. It takes the fewest kilograms that cover them, or else all the spare grain, and only then any goats.
 - **Rent.** Each kilogram is either handed over or charged for at the week's buying price, and never both. A family that's charged ends the week with no spare grain, and has sold none but what the player chose to.
 - **Meals before rent.** The meals are over before rent is taken or charged. Grain is handed over only by a family that ate in full, with no seed eaten and no food fallback reported.
- `advance` fails only for a field that doesn't exist, more seed than the store holds, or a household that's over the limits above.
+- **Refusals.** If its numbers are in range, `advance` fails only for a field that doesn't exist, more seed than the store holds, or a household that's over the limits above.
 
 **Checked on every call:** no amount of grain, cash or days goes below zero, and nothing overflows. A breach would end the call with an error.
 
 **Only tested, against plain models:**
 - Later costs, the costs of dues, and comparisons. Nothing about them is proved. Their model has its own sums, but plays its weeks with `advance`.
-- That each choice is carried as far as it can be, and that a fallback raises no more once the free money is enough.
-- The order in which the fallbacks and the fields are taken, how bills are raised, which goats are sold, and the amount in each step that's reported.
-- That dues are paid as far as cash goes, and in what order. That no more goats are sold for them than are needed, and what's reported as done of putting them off.
-- That rent comes before any money is raised for bills and dues, and that its charge is raised and paid with the plain bills. That a week's meals are exactly those of the same week without rent.
+- That a fallback or a creditor sells no more goats than are needed, and which goats are sold. The proofs would allow the whole herd to go where one goat would do.
+- That each choice is carried as far as it can be, and that a fallback raises no more money for meals than they need.
+- The order in which the fallbacks and the fields are taken, and the amount in each step that's reported.
 - That a fallback which isn't ranked is never used. Only for the seed is that proved.
+- That money is raised for plain bills and dues, that they're paid as far as cash goes, and in what order. A charge for rent is one of the plain bills.
+- That a creditor does force a sale whenever it may, and what's reported as done of putting off a due.
+- That rent comes before any money is raised for bills and dues, and that a week's meals are exactly those of the same week without rent.
 - How weeds grow and what they take, when a crop ripens, and the rate of interest.
 
-**Only tested, by examples:** the rest of the week's order; the prices of goats; that the oldest grain goes first; the rates of goats' growth and of weakness; that the largest inputs don't overflow; and the Rust caller.
+**Only tested, by examples:** the rest of the week's order; that stored grain gets a week older each week, and the oldest goes first; goats' prices, growth, births and deaths; how much hunger weakens a family; that the largest inputs don't overflow; and the Rust caller.
