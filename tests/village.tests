@@ -4,7 +4,7 @@ import ../farm/field { Plot }
 import ../farm/herd { Breed, Goat, Grams, Herd }
 import ../farm/household { Household }
 import ../farm/store { Lot, Store }
-import ../farm/units { Kg, Money }
+import ../farm/units { Kg, Load, Money }
 import ../farm/week { Choice, Family, Market, Prices, Week }
 
 pub const millet = Plot {
@@ -42,4 +42,19 @@ pub fn week_with(choices: [Choice]) -> Week {
     },
     choices,
   }
+}
+
+// A household whose only fallback is to ask its relatives.
+pub fn dependent_home(grain: Kg = 0, cash: Money = 0) -> Household {
+  Household { ..home_with(grain, cash: cash), food_fallbacks: [:ask_kin] }
+}
+
+// A week in which relatives would help, and hunger costs work.
+pub fn week_with_kin(kin_grain: Load, choices: [Choice] = []) -> Week {
+  var week = Week { ..week_with(choices), kin_grain }
+  week.family = Family { food: 20, workdays: 12, hunger_toll: 5000 }
+  week.market.grain.buy = 25
+  week.market.daily_wage = 100
+  week.market.work_on_offer = 12
+  week
 }

@@ -1,0 +1,49 @@
+// The workdays that hunger costs, over several weeks.
+
+import ../harvest { advance }
+import ../farm/hindsight { Effect, later_costs }
+import ../farm/week { Week }
+import ./village { dependent_home, week_with_kin }
+
+fn weeks_short_by(kgs: [Int]) -> List<Week> { kgs.map(kg => week_with_kin(20 - kg)) }
+
+fn days_lost(weeks: [Week]) -> List<Int> {
+  var home = dependent_home(), lost = List<Int>()
+  for week in weeks {
+    outcome = advance(home, week)
+    lost.push(outcome.report.days.too_weak)
+    home = outcome.household
+  }
+
+  lost
+}
+
+test "a year of mild hunger costs work" {
+  lost = days_lost(weeks_short_by(List.filled(52, 3)))
+  expect lost[..13] == [0, 0, 1, 1, 1, 1, 1, 1, 1, 1, 1, 0, 1]
+  expect lost.sum() == 45
+  expect days_lost(weeks_short_by(List.filled(52, 4))).sum() == 61
+}
+
+test "part of a lost day waits through weeks of full meals" {
+  expect days_lost(weeks_short_by([3, 0, 0, 1, 0, 0])) == [0, 0, 0, 0, 1, 0]
+}
+
+test "part of a lost day outlasts a week with no work, and a change in the workdays" {
+  var weeks = weeks_short_by([1, 20, 1, 0])
+  for edit week in weeks { week.family.hunger_toll = 10_000 }
+  weeks[3].family.workdays = 8
+  expect days_lost(weeks) == [0, 0, 12, 1]
+}
+
+test "later costs count the day that mild hunger takes" {
+  start = dependent_home(cash: 75)
+  lean = week_with_kin(17)
+  working = week_with_kin(17, [:work_for_wages(12)])
+  expect later_costs(start, [lean, week_with_kin(17, [:buy_grain(3)]), working])[0].effect
+    == Effect { cost: -25, hunger: -3, grain_bought: 3, spent_on_grain: 75, wages: 100 }
+
+  // The part travels with the household, so a replay can start in mid-game.
+  midway = advance(advance(start, lean).household, lean).household
+  expect later_costs(midway, [working])[0].effect.wages == 1100
+}
