@@ -114,11 +114,14 @@ export fn advance(household: Household, week: Week) -> Outcome fails Problem {
       and result.report.cash.wages == result.report.days.wages * week.market.daily_wage
   }
 
-  // Only last week's hunger keeps the family from working.
+  // All the work that hunger costs is lost now or carried over, and no more than that.
   claim if succeeds {
-    result.report.days.too_weak == week.family.workdays * household.weakness / whole
+    result.report.days.too_weak * whole + result.household.part_day_lost
+      == week.family.workdays * household.weakness + household.part_day_lost
   }
 
+  // No day is lost after a week of full meals, whatever is carried over.
+  claim if succeeds and household.weakness == 0 { result.report.days.too_weak == 0 }
   claim if succeeds and result.report.grain.eaten == week.family.food {
     result.household.weakness == 0
   }

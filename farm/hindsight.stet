@@ -4,6 +4,7 @@ import ../harvest { Outcome, Problem, advance }
 import ./dues { Due }
 import ./household { Household }
 import ./report { Report }
+import ./units { whole }
 import ./week { Choice, Market, Week }
 
 // The difference that playing one way made. Each figure is a total so far, less the same total for
@@ -88,6 +89,11 @@ export fn compare(start: Household, played: [Week], other: [Week]) -> List<Effec
 }
 
 fn play(take home: Household, weeks: [Week]) -> List<Outcome> {
+  // **Weakness.** Over any number of weeks, it takes what's due, or less by only part of a day.
+  claim if succeeds {
+    result.size == weeks.size and 0 <= work_due(old home, weeks, result) - work_lost(result) < whole
+  }
+
   var outcomes = List<Outcome>()
   for week in weeks {
     outcome = advance(home, week)
@@ -96,6 +102,18 @@ fn play(take home: Household, weeks: [Week]) -> List<Outcome> {
   }
 
   outcomes
+}
+
+// The weeks' shares of their workdays, and the part that `start` carried, in shares of a day.
+spec fn work_due(start: Household, weeks: [Week], outcomes: [Outcome]) -> Int {
+  start.part_day_lost + range_list(0, min(weeks.size, outcomes.size)).sum(at => {
+    weakness = if at == 0 { start.weakness } else { outcomes[at - 1].household.weakness }
+    weeks[at].family.workdays * weakness
+  })
+}
+
+spec fn work_lost(outcomes: [Outcome]) -> Int {
+  outcomes.sum(outcome => outcome.report.days.too_weak) * whole
 }
 
 fn running_effects(weeks: [Week], played: [Outcome], other: [Outcome]) -> List<Effect> {

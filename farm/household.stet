@@ -4,7 +4,7 @@ import ./dues { OpenDue }
 import ./field { Field }
 import ./herd { Herd }
 import ./store { Store }
-import ./units { Money, Share, Sum }
+import ./units { Money, PartDay, Share, Sum }
 
 // The whole state of a game. It's plain data, so the caller can save it, or keep it for undo.
 pub data Household {
@@ -20,6 +20,9 @@ pub data Household {
   dues: List<OpenDue> = [],
   // The share of the coming week's workdays that's lost to last week's hunger.
   weakness: Share = 0,
+  // What weakness has cost beyond the whole days that it took. It's kept until the parts make a
+  // day.
+  part_day_lost: PartDay = 0,
   // What the family does when spare grain won't cover its meals, first resort first. It never uses
   // a fallback that isn't listed.
   food_fallbacks: List<FoodFallback> = [],

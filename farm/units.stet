@@ -26,3 +26,6 @@ pub const whole = 10_000
 
 // A share in hundredths of a percent, so 250 is 2.5% and 10,000 is everything.
 pub type Share = Int where 0 <= it <= whole
+
+// Less than a workday, as a share of one.
+pub type PartDay = Int where 0 <= it < whole

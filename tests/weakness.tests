@@ -2,7 +2,9 @@
 
 import ../harvest { advance }
 import ../farm/hindsight { Effect, later_costs }
-import ../farm/week { Week }
+import ../farm/household { Household }
+import ../farm/units { Share, Workdays }
+import ../farm/week { Family, Week }
 import ./village { dependent_home, week_with_kin }
 
 fn weeks_short_by(kgs: [Int]) -> List<Week> { kgs.map(kg => week_with_kin(20 - kg)) }
@@ -46,4 +48,26 @@ test "later costs count the day that mild hunger takes" {
   // The part travels with the household, so a replay can start in mid-game.
   midway = advance(advance(start, lean).household, lean).household
   expect later_costs(midway, [working])[0].effect.wages == 1100
+}
+
+type Few = Int where 0 <= it <= 20
+type Diet { eaten: Few, cut: Few, unmet: Few, is_full: Bool, workdays: Workdays, toll: Share }
+
+test "a game's lost days are its weeks' shares, to within part of a day" (diets: List<Diet>) {
+  var home = Household { ..dependent_home(), food_fallbacks: [:ask_kin, :eat_less] }
+  var share = 0, due = 0, lost = 0
+  for diet in diets {
+    (cut, unmet) = if diet.is_full { (0, 0) } else { (diet.cut, diet.unmet) }
+    food = diet.eaten + cut + unmet
+    family = Family { food, workdays: diet.workdays, can_cut: cut, hunger_toll: diet.toll }
+    outcome = advance(home, Week { ..week_with_kin(diet.eaten), family })
+
+    due += diet.workdays * share
+    lost += outcome.report.days.too_weak * 10_000
+    expect lost <= due < lost + 10_000
+    expect share > 0 or outcome.report.days.too_weak == 0
+
+    share = if food == 0 { 0 } else { diet.toll * (cut + unmet) / food }
+    home = outcome.household
+  }
 }
