@@ -17,6 +17,7 @@
 11. **Forced sales.** A creditor forces a sale only for a pressing due, and only once the ranked fallbacks have failed to cover it.
 12. **Rent.** Every kilogram of a week's rent is either handed over or charged for, and never both.
 13. **Meals before rent.** A week's rent takes nothing from that week's meals.
+14. **Weakness.** Over a whole game, the workdays lost to weakness are never more than the weeks' shares add up to, and fall short of that by less than one day. None is lost after a week of full meals.
 
 ## Other rules
 - The oldest grain is used first. Grain that's bought counts as fresh.
@@ -39,7 +40,8 @@
 - A forced sale takes grain before goats, even when a goat alone would have covered the due.
 - Rent takes its grain even ahead of a pressing due, whose creditor may then force the sale of a goat.
 - Interest is rounded up. A loan is repaid only when the player chooses.
-- Meals that are cut weaken the family as much as meals that are unmet, for one week. Nobody dies.
+- Meals that are cut weaken the family as much as meals that are unmet. The share of next week's workdays that they cost is rounded down, to a ten-thousandth. Nobody dies.
+- Part of a lost workday is carried with the household, even through weeks of full meals, until the parts make a whole day. It counts in no figure of a later cost until then.
 - `later_costs` and `due_costs` fail with `TooLarge` if the household would have passed a limit without one of the choices or dues.
 - Replaying without a due keeps the choices that name its label, so they act on any others that share it.
 - `compare` values both plans at the prices of the one that was played.

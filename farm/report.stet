@@ -82,7 +82,7 @@ pub data DayBook {
   sowing: Days = 0,
   weeding: Days = 0,
   harvesting: Days = 0,
-  // Lost to last week's hunger.
+  // Lost to last week's hunger, with any part of a day that was carried over.
   too_weak: Days = 0,
   idle: Days,
 }

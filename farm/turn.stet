@@ -46,9 +46,13 @@ pub type Turn {
 // Opens the week's books. Its bill and dues arrive, and last week's hunger takes its workdays.
 pub fn Turn.new(take home: Household, week: Week) -> Turn {
   claim result.has_balanced_fields()
+  claim result.report.days.too_weak * whole + result.home.part_day_lost
+    == week.family.workdays * old home.weakness + old home.part_day_lost
 
   home.unpaid_bills += week.bill
-  too_weak = week.family.workdays * home.weakness / whole
+  work_lost = week.family.workdays * home.weakness + home.part_day_lost
+  too_weak = work_lost / whole
+  home.part_day_lost = work_lost % whole
   days = DayBook { too_weak, idle: week.family.workdays - too_weak }
   accounts = open_accounts(home.dues, week.dues)
   Turn { week, opening_fields: proof_only(home.fields), home, report: Report { days }, accounts }
@@ -330,6 +334,7 @@ pub spec fn Turn.follows(self, earlier: Turn) -> Bool {
     and @report.days.total() == earlier.report.days.total()
     and @report.days.idle <= earlier.report.days.idle
     and @report.days.too_weak == earlier.report.days.too_weak
+    and @home.part_day_lost == earlier.home.part_day_lost
     and @home.debt <= max(earlier.home.debt, @week.market.credit_limit)
     and @unearned_wages() == earlier.unearned_wages()
     and (@home.store.has_its_seed() or not earlier.home.store.has_its_seed())
