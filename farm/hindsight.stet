@@ -20,6 +20,8 @@ pub data Effect {
   grain_harvested: i128 = 0,
   grain_sold: i128 = 0,
   grain_bought: i128 = 0,
+  // Kilograms that relatives gave.
+  grain_received: i128 = 0,
   grain_spoiled: i128 = 0,
   crop_lost_to_weeds: i128 = 0,
   goats_sold: i128 = 0,

@@ -4,7 +4,7 @@ import ../farm/field { Crop, Field }
 import ../farm/hindsight { DueCost, Effect, LaterCost, compare, due_costs, later_costs }
 import ../farm/household { BillFallback, FoodFallback, Household }
 import ../farm/week { Choice, Family, Prices, Season, Week }
-import ./village { herd_of, home_with, millet, week_with }
+import ./village { dependent_home, herd_of, home_with, millet, week_with, week_with_kin }
 
 fn dear_week() -> Week {
   var week = week_with([])
@@ -73,6 +73,24 @@ test "meals that are cut count as hunger, as much as those that are unmet" {
   var week = week_with([:give_grain(8)])
   week.family.can_cut = each(0, 5, 8)
   expect later_costs(start, [week])[0].effect == Effect { hunger: 8 }
+}
+
+test "a sale shows what relatives gave because of it" {
+  start = dependent_home(20)
+  selling = week_with_kin(20, [:sell_grain(20)])
+  expect later_costs(start, [selling])[0].effect
+    == Effect { cost: -400, grain_sold: 20, earned_from_grain: 400, grain_received: 20 }
+  expect compare(start, [week_with_kin(20)], [selling])
+    == [Effect { cost: 400, grain_sold: -20, earned_from_grain: -400, grain_received: -20 }]
+}
+
+test "a due shows what relatives gave because of it" {
+  start = Household { ..dependent_home(20), bill_fallbacks: [:sell_grain] }
+  var paying = week_with_kin(0)
+  paying.family.food = 0
+  paying.dues = [Due { label: 1, amount: 400, weeks_to_deadline: 0 }]
+  expect due_costs(start, [paying, week_with_kin(15)])[0].effect
+    == Effect { hunger: 5, grain_sold: 20, earned_from_grain: 400, grain_received: 15 }
 }
 
 test "a ripe crop that's left in the field is worth as much as grain in the store" {
