@@ -1,4 +1,4 @@
-import ../harvest { advance }
+import ../harvest { Outcome, advance }
 import ../farm/dues { Due }
 import ../farm/field { Crop, Field }
 import ../farm/hindsight { DueCost, Effect, LaterCost, compare, due_costs, later_costs }
@@ -217,6 +217,7 @@ fn totals(take home: Household, weeks: [Week]) -> Effect {
     total.grain_harvested += report.grain.harvested
     total.grain_sold += report.grain.sold
     total.grain_bought += report.grain.bought
+    total.grain_received += unexplained_grain(home, outcome)
     total.grain_spoiled += report.grain.lost
     for loss in report.crop_losses { total.crop_lost_to_weeds += loss.to_weeds }
     total.goats_sold += report.goats.sold
@@ -233,6 +234,13 @@ fn totals(take home: Household, weeks: [Week]) -> Effect {
   }
 
   total
+}
+
+// Grain that the family kept or used, but didn't have, grow or buy, must have come from relatives.
+fn unexplained_grain(start: Household, outcome: Outcome) -> Int {
+  grain = outcome.report.grain
+  used = grain.eaten + grain.sown + grain.sold + grain.given + grain.lost
+  outcome.household.store.total() + used - start.store.total() - grain.harvested - grain.bought
 }
 
 fn wealth(home: Household, week: Week) -> Int {
@@ -261,6 +269,7 @@ fn difference(start: Household, played: [Week], other: [Week]) -> Effect {
     grain_harvested: a.grain_harvested - b.grain_harvested,
     grain_sold: a.grain_sold - b.grain_sold,
     grain_bought: a.grain_bought - b.grain_bought,
+    grain_received: a.grain_received - b.grain_received,
     grain_spoiled: a.grain_spoiled - b.grain_spoiled,
     crop_lost_to_weeds: a.crop_lost_to_weeds - b.crop_lost_to_weeds,
     goats_sold: a.goats_sold - b.goats_sold,
@@ -292,6 +301,7 @@ type HardWeek {
   choices: Choices,
   dues: Dues,
   rent: Few,
+  kin: Few,
   workdays: Few,
   price: Few,
   on_sale: Few,
@@ -304,6 +314,7 @@ fn HardWeek.week(self) -> Week {
   var week = busy_week(@choices)
   week.dues = @dues.map(terms => terms.due())
   week.rent = @rent
+  week.kin_grain = @kin * 7
   week.family = Family { food: 40, workdays: @workdays, can_cut: 7, hunger_toll: 5000 }
   week.market.grain = Prices { buy: 30 + @price, sell: 20 + @price }
   week.market.goats.sell += @price
