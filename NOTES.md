@@ -18,6 +18,7 @@
 12. **Rent.** Every kilogram of a week's rent is either handed over or charged for, and never both.
 13. **Meals before rent.** A week's rent takes nothing from that week's meals.
 14. **Weakness.** Over a whole game, the workdays lost to weakness are never more than the weeks' shares add up to, and fall short of that by less than one day. None is lost after a week of full meals.
+15. **Relatives.** Every kilogram more or less that relatives gave because of a choice or a due shows in its later cost.
 
 ## Other rules
 - The oldest grain is used first. Grain that's bought counts as fresh.

@@ -12,7 +12,7 @@ import ./week { Choice, Market, Week }
 pub data Effect {
   // How much poorer the household is, in coins. That counts cash, less debt, unpaid bills and all
   // that's owed on dues, with grain, standing crops and goats at the latest week's selling prices.
-  // It doesn't count hunger.
+  // It doesn't count hunger, or what relatives gave.
   cost: i128 = 0,
   // Kilograms of meals that were cut or unmet.
   hunger: i128 = 0,
@@ -136,6 +136,7 @@ fn Effect.add(edit self, report: Report, sign: i128) {
   @grain_harvested += sign * report.grain.harvested
   @grain_sold += sign * report.grain.sold
   @grain_bought += sign * report.grain.bought
+  @grain_received += sign * report.grain.received
   @grain_spoiled += sign * report.grain.lost
   @crop_lost_to_weeds += sign * report.crop_losses.sum(loss => loss.to_weeds)
   @goats_sold += sign * report.goats.sold

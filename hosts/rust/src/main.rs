@@ -68,6 +68,7 @@ fn print_effect(title: &str, effect: &Effect) {
         (effect.earned_from_grain, "coins from selling grain"),
         (effect.spent_on_grain, "coins spent on grain"),
         (effect.grain_bought, "kg bought"),
+        (effect.grain_received, "kg received from relatives"),
         (effect.grain_harvested, "kg harvested"),
         (effect.hunger, "kg of meals missed"),
         (effect.goats_sold, "goats sold"),
