@@ -14,6 +14,25 @@ test "poor grazing thins the herd, and kills the smallest" {
   expect herd.weights() == [2000, 19_700]
 }
 
+// What's left after a week of one goat, whose breed is born at 2,500 g.
+fn grazed(grams: Grams, gain: Gain) -> List<Int> {
+  var herd = herd_of([grams])
+  herd.breed.birth_grams = 2500
+  _ = herd.graze(gain)
+  herd.weights()
+}
+
+test "a runt lives unless it loses weight" {
+  expect grazed(2000, 350) == [2350]
+  expect grazed(2000, 0) == [2000]
+  expect grazed(2000, -1) == []
+}
+
+test "a goat that loses weight dies only below its birth weight" {
+  expect grazed(2500, -1) == []
+  expect grazed(2501, -1) == [2500]
+}
+
 test "only a goat at its adult weight breeds" {
   var herd = herd_of([20_000, 19_999])
   for born in [0, 0, 1, 0, 0, 1] { expect herd.graze(0) == (born, 0) }
