@@ -189,6 +189,9 @@ export fn advance(household: Household, week: Week) -> Outcome fails Problem {
     result.household.herd.goats.size == household.herd.goats.size + result.report.goats.net()
   }
 
+  // **Goats.** None dies in a week when it loses no weight.
+  claim if succeeds and week.season.grazing >= 0 { result.report.goats.died == 0 }
+
   // **Dues.** Every coin of each, and of its fee, was paid from cash or is carried over.
   spec dues = all_dues(household.dues, week.dues)
   claim if succeeds {

@@ -69,6 +69,10 @@ pub fn Herd.graze(edit self, gain: Gain) -> (Count, Count) {
   claim @goats.size == old @goats.size + result.0 - result.1
   claim result.0 <= old @goats.size
 
+  // Only wasting kills, and it kills as many as it leaves below their birth weight.
+  claim gain < 0 or result.1 == 0
+  claim gain >= 0 or result.1 == (old @goats).count(goat => goat.grams + gain < @breed.birth_grams)
+
   breed = @breed
   before = @goats.size
   @goats.retain(goat => goat.grams + gain >= breed.birth_grams)

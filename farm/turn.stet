@@ -331,6 +331,7 @@ pub spec fn Turn.follows(self, earlier: Turn) -> Bool {
     and @opening_debt() == earlier.opening_debt()
     and @billed() == earlier.billed()
     and @opening_goats() == earlier.opening_goats()
+    and (@report.goats.died == earlier.report.goats.died or @week.season.grazing < 0)
     and @report.days.total() == earlier.report.days.total()
     and @report.days.idle <= earlier.report.days.idle
     and @report.days.too_weak == earlier.report.days.too_weak
