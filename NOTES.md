@@ -19,6 +19,7 @@
 13. **Meals before rent.** A week's rent takes nothing from that week's meals.
 14. **Weakness.** Over a whole game, the workdays lost to weakness are never more than the weeks' shares add up to, and fall short of that by less than one day. None is lost after a week of full meals.
 15. **Relatives.** Every kilogram more or less that relatives gave because of a choice or a due shows in its later cost.
+16. **Goats.** No goat dies in a week when it loses no weight.
 
 ## Other rules
 - The oldest grain is used first. Grain that's bought counts as fresh.
@@ -46,4 +47,4 @@
 - `later_costs` and `due_costs` fail with `TooLarge` if the household would have passed a limit without one of the choices or dues.
 - Replaying without a due keeps the choices that name its label, so they act on any others that share it.
 - `compare` values both plans at the prices of the one that was played.
-- The heaviest goats are sold first, and of equals, the last listed. The rest keep their order. Only goats at their adult weight breed, and one that wastes below its birth weight dies.
+- The heaviest goats are sold first, and of equals, the last listed. The rest keep their order. Only goats at their adult weight breed. A goat dies in a week when it loses weight and ends below its breed's birth weight.

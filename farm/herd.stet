@@ -17,7 +17,7 @@ pub data Goat {
 }
 
 pub data Breed {
-  // A goat that wastes to less than this dies.
+  // A goat dies in a week when it loses weight and ends below this.
   birth_grams: Grams,
   adult_grams: Grams,
   // Goats have no sex here, so this is an average over all the adults.
@@ -75,7 +75,10 @@ pub fn Herd.graze(edit self, gain: Gain) -> (Count, Count) {
 
   breed = @breed
   before = @goats.size
-  @goats.retain(goat => goat.grams + gain >= breed.birth_grams)
+  if gain < 0 {
+    @goats.retain(goat => goat.grams + gain >= breed.birth_grams)
+  }
+
   died = before - @goats.size
 
   room = @free_room()
