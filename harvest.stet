@@ -6,9 +6,12 @@ import ./farm/deals {
   taken_as_rent,
 }
 import ./farm/due_books {
-  all_dues, are_carried_over, can_wait, fee_on, is_only_change, is_out_of_patience,
+  all_dues, are_carried_over, can_wait, fee_on, is_balanced, is_only_change, is_out_of_patience,
 }
-import ./farm/field_books { FieldBook, add_up_to, all_reaped, books_since, closing_book, sown_in }
+import ./farm/field { Field }
+import ./farm/field_books {
+  FieldBook, add_up_to, all_reaped, books_since, closing_book, fields_balance, sown_in,
+}
 import ./farm/herd { max_goats }
 import ./farm/hindsight
 import ./farm/household { Household }
@@ -52,14 +55,7 @@ pub Problem is Shown {
 // Plays one week. The same household and week always give the same outcome.
 export fn advance(household: Household, week: Week) -> Outcome fails Problem {
   // A week is never refused for poverty, or for a choice that can't be carried out in full.
-  claim succeeds
-    == (is_within_limits(household)
-      and household.store.has_its_seed()
-      and every choice in week.choices {
-        if choice is :sow(field, _) | :weed(field, _) | :harvest(field, _) {
-          field < household.fields.size
-        }
-      })
+  claim succeeds == is_playable(household, week)
 
   // No choice is carried further than the player asked.
   claim if succeeds {
@@ -270,23 +266,38 @@ export fn advance(household: Household, week: Week) -> Outcome fails Problem {
   var turn = Turn.new(household, week)
   turn.age_store()
   turn.charge_interest()
-  prove turn.has_balanced_fields()
+  prove turn.has_balanced_fields() and turn.has_put_off_nothing_pressing()
+  prove every deal: Deal { booked(deal, turn.report) == 0 }
   done = carry_out_choices(edit turn)
 
   // Days that the player left go to ripe crops first, then to the fallbacks, and last to the weeds.
   spec after_choices = turn.accounts
   harvest_fields(edit turn)
+  prove every deal: Deal {
+    booked(deal, turn.report) == chosen(deal, week.choices, done)
+  }
+
   food_steps = feed(edit turn)
+  prove turn.report.rent.handed_over == 0 and turn.report.rent.charged == 0
   turn.pay_rent()
+  prove every deal: Deal {
+    booked(deal, turn.report)
+        == chosen(deal, week.choices, done) + taken_as_rent(deal, turn.report.rent)
+      or is_in_food_steps(deal, food_steps)
+  }
+
   prove turn.accounts == after_choices and turn.unbooked_dues() == 0
+  prove turn.has_put_off_nothing_pressing()
   (bill_steps, forced_sale) = settle_bills(edit turn)
   prove turn.accounts.map(account => account.due) == dues
+  prove every account in turn.accounts { is_balanced(account) }
   prove every account in turn.accounts {
     if can_wait(account.due, week.choices) {
       account.paid <= coins_chosen_for_dues(account.due.label, week.choices, done)
     }
   }
 
+  spec settled = turn.report
   turn.close_accounts()
   weed_fields(edit turn)
 
@@ -296,7 +307,9 @@ export fn advance(household: Household, week: Week) -> Outcome fails Problem {
   }
 
   spec worked = turn.home.fields
+  prove turn.report.crop_losses.is_empty() and turn.week.season == week.season
   turn.grow()
+  prove has_no_deals_since(settled, turn.report) and turn.report.rent == settled.rent
   outcome = Outcome {
     household: turn.home,
     done,
@@ -306,7 +319,7 @@ export fn advance(household: Household, week: Week) -> Outcome fails Problem {
     report: turn.report,
   }
 
-  prove field_books(household, week, outcome) == books_since(household.fields, worked)
+  proof growth_keeps_books(household, week, worked, outcome)
   outcome
 }
 
@@ -479,6 +492,34 @@ spec fn field_books(start: Household, week: Week, outcome: Outcome) -> [FieldBoo
   )
 }
 
+// The books of the `worked` fields still stand once their crops have grown.
+proof fn growth_keeps_books(start: Household, week: Week, worked: [Field], outcome: Outcome) {
+  spec fields = outcome.household.fields
+  spec losses = outcome.report.crop_losses
+  spec books = field_books(start, week, outcome)
+
+  require fields_balance(start.fields, worked, outcome.report)
+  require fields.size == worked.size and losses.size == worked.size
+  require every at, field in worked {
+    field.sown() == start.fields[at].sown() + sown_in(at, week.choices, outcome.done)
+  }
+
+  require every at, field in fields { field.has_grown_from(worked[at], losses[at]) }
+
+  claim books.size == start.fields.size and add_up_to(books, outcome.report)
+  claim every at, field in start.fields { 0 <= books[at].reaped <= field.ripe() }
+
+  prove books == books_since(start.fields, worked)
+}
+
+spec fn is_playable(household: Household, week: Week) -> Bool {
+  is_within_limits(household) and household.store.has_its_seed() and every choice in week.choices {
+    if choice is :sow(field, _) | :weed(field, _) | :harvest(field, _) {
+      field < household.fields.size
+    }
+  }
+}
+
 // The limits that README.md promises, written apart from is_too_large so that neither can drift.
 spec fn is_within_limits(household: Household) -> Bool {
   household.store.held() <= 1_000_000_000
@@ -491,6 +532,8 @@ spec fn is_within_limits(household: Household) -> Bool {
 }
 
 fn find_problem(household: Household, week: Week) -> Problem? {
+  claim (result is none) == is_playable(household, week)
+
   if is_too_large(household) { return :too_large }
   if household.store.seed > household.store.total() { return :seed_not_in_store }
   for choice in week.choices {

@@ -22,6 +22,12 @@ pub spec fn fee_on(due: OpenDue) -> Int {
   if due.owed == 0 or due.weeks_to_deadline >= 0 { 0 } else { due.late_fee }
 }
 
+// It got the right fee, and every coin of that and of the due is paid or left.
+pub spec fn is_balanced(account: Account) -> Bool {
+  account.fee == fee_on(account.due)
+    and account.paid + account.left == account.due.owed + account.fee
+}
+
 pub spec fn is_out_of_patience(due: OpenDue) -> Bool {
   due.patience is some(weeks) and due.weeks_to_deadline + weeks <= 0
 }

@@ -1,6 +1,6 @@
 // Bills with a deadline, and their accounts for one week.
 
-import ./due_books { all_dues, are_carried_over, are_paid_down_from }
+import ./due_books { all_dues, are_carried_over, are_paid_down_from, is_balanced }
 import ./units { Count, Money, Sum }
 
 // The game's own number for a kind of due, such as school fees. Several dues may share one.
@@ -54,6 +54,7 @@ pub data Account {
 // Opens the week's accounts, in order of arrival, and charges the late fees.
 pub fn open_accounts(carried: [OpenDue], brought: [Due]) -> List<Account> {
   claim result.map(account => account.due) == all_dues(carried, brought)
+  claim every account in result { is_balanced(account) and not account.is_put_off }
   claim result.all(account => account.paid == 0) and result.sum(account => account.paid) == 0
 
   carried.map(due => Account.open(due)) + brought.map(due => Account.open(due.on_arrival()))

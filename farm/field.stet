@@ -118,6 +118,7 @@ pub spec fn Field.has_grown_from(self, earlier: Field, loss: CropLoss) -> Bool {
 }
 
 pub spec fn CropLoss.matches_weather(self, after: Field, season: Season) -> Bool {
+  opaque
   @to_weather == (after.standing() + @to_weather) * season.crop_loss / whole
 }
 

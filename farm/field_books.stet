@@ -66,6 +66,7 @@ pub spec fn is_worked_from(start: Field, now: Field) -> Bool {
 }
 
 pub spec fn fields_balance(start: [Field], now: [Field], report: Report) -> Bool {
+  opaque
   now.size == start.size
     and (every at in 0..start.size { is_worked_from(start[at], now[at]) })
     and add_up_to(books_since(start, now), report)

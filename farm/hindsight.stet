@@ -97,7 +97,10 @@ fn play(take home: Household, weeks: [Week]) -> List<Outcome> {
   }
 
   var outcomes = List<Outcome>()
-  for week in weeks {
+  for at, week in weeks {
+    invariant outcomes.size == at and home.weakness == weakness_after(old home, outcomes)
+    invariant work_due(old home, weeks, outcomes) == work_lost(outcomes) + home.part_day_lost
+
     outcome = advance(home, week)
     home = outcome.household
     outcomes.push(outcome)
@@ -108,10 +111,13 @@ fn play(take home: Household, weeks: [Week]) -> List<Outcome> {
 
 // The weeks' shares of their workdays, and the part that `start` carried, in shares of a day.
 spec fn work_due(start: Household, weeks: [Week], outcomes: [Outcome]) -> Int {
-  start.part_day_lost + range_list(0, min(weeks.size, outcomes.size)).sum(at => {
-    weakness = if at == 0 { start.weakness } else { outcomes[at - 1].household.weakness }
-    weeks[at].family.workdays * weakness
-  })
+  week = weeks.get(outcomes.size - 1) else return start.part_day_lost
+  earlier = outcomes[..outcomes.size - 1]
+  work_due(start, weeks, earlier) + week.family.workdays * weakness_after(start, earlier)
+}
+
+spec fn weakness_after(start: Household, outcomes: [Outcome]) -> Int {
+  if outcomes.last() is some(outcome) { outcome.household.weakness } else { start.weakness }
 }
 
 spec fn work_lost(outcomes: [Outcome]) -> Int {
