@@ -1,7 +1,7 @@
 # Notes
 
 ## Open questions
-- **May a landlord take the reserved seed?** Not today. The ticket says that rent is handed over "from the store" and counts as given, but doesn't name the seed, which rule 3 says is never given away. So rent takes only spare grain, and a family may be charged for rent while it still holds its seed.
+None.
 
 ## Rules that must always hold
 1. **Grain.** Every kilogram of grain is stored, eaten, sown, sold, given or lost. In a field, it stands, is harvested, or is reported as lost.

@@ -56,15 +56,23 @@ fn main() -> Result<(), stet::Error<Problem>> {
 
 Amounts are whole kilograms, coins and workdays, and shares are out of 10,000. `cargo doc` describes each field. A number outside its type's range is rejected as `InvalidArgument`. `Problem::TooLarge` refuses a household with over 10^9 kg in store, 10^18 coins of cash, of unpaid bills or of dues, a million goats, or 10^9 weeks of age or days of weeds. It also refuses a due that's 2^63 weeks late, since another week couldn't be counted.
 
-A later cost leaves all the other choices as they were, so the costs of several choices don't add up. Use `compare` for a group of them. Its `cost` is only the loss of wealth, so show `hunger` and `wages` beside it: above, the family makes up its loss with six days of work. `later_costs` replays once for each choice, so its time grows with the square of a game's length.
+A later cost leaves all the other choices as they were, so the costs of several choices don't add up. Use `compare` for a group of them. Its `cost` is only the family's own loss of wealth, so show `hunger`, `wages` and the `grain_received` from relatives beside it: above, the family makes up its loss with six days of work. `later_costs` replays once for each choice, so its time grows with the square of a game's length.
 
 A due's cost leaves the choices as they were too, so a sale that the player chose with that due in mind isn't charged to it. All that's owed on dues counts against wealth, even before the deadline. `due_costs` replays once for each due, and every week takes longer the more dues are open.
 
 All three replay from `start`, so they don't know of any change that the game made to the household between weeks, such as a windfall or a new field. After such a change, start again from the changed household.
 
+## Limits that could surprise you
+
+- A replay carries out choices as they were asked, so one that did nothing in play can stand in for the one that's left out, and hide its cost. To show that cost, `compare` with a plan that has neither.
+- To reserve seed from this week's crop, the player must choose `Harvest` before `ReserveSeed`, since free days harvest only after the choices.
+- Only the store limits the seed reserve. It's for the game to stop a player hiding grain in it from a landlord or a creditor.
+- A cost in mid-season values a green crop at all that it's still expected to yield, and at that week's selling price.
+- Open dues slow `later_costs` too, and not only `due_costs`, since every week that's replayed goes through them all.
+
 ## The order of a week
 
-1. The store ages and spoils. The week's bill and interest fall due, late dues grow by their fees, and new dues arrive.
+1. Last week's hunger takes its workdays. The store ages and spoils. The week's bill and interest fall due, late dues grow by their fees, and new dues arrive.
 2. The player's choices are carried out in order, each as far as it can be.
 3. Free days harvest any ripe crops.
 4. The family eats its spare grain, and then uses its `food_fallbacks` in order.
@@ -72,6 +80,10 @@ All three replay from `start`, so they don't know of any change that the game ma
 6. The family pays its dues and bills from cash, raising what it lacks by its `bill_fallbacks` in order. A creditor may force a sale.
 7. The days that are still free weed the fields.
 8. Crops and goats grow. Weeds that were left take part of the harvest.
+
+## Hunger and work
+
+A week's hunger costs a share of the next week's workdays: the family's `hunger_toll`, times the share of its meals that it missed. Only whole days are lost. The rest is carried in the household's `part_day_lost`, for as long as it takes, until the parts make a day. That's 0 in a household from `with_defaults`, and a game that saves a household should save it too.
 
 ## Which cash buys meals
 
@@ -103,7 +115,8 @@ These hold for every call of `advance` that returns. *Spare* grain is what isn't
 
 - **Grain.** The store changes by exactly what was harvested, bought and received, less what was eaten, sown, sold, given and lost. It loses the share that its lots' ages and the season give, to within a kilogram.
 - **Fields.** What stands in a field changes by exactly the yield of what was sown there, less what was harvested and what's reported as lost. Only grain that was ripe is harvested, and all of that reaches the store. The weather is blamed for exactly its share.
-- **Workdays.** Each of the family's days is booked exactly once, and none is lost to weakness after a week of full meals. Wages are paid only for days that are booked to wages, and weeding clears only as many days of weeds as are booked to it. Sowing and harvesting take exactly the days that each field's kilograms need. No day is idle while weeds take a crop, or a crop that was ripe waits.
+- **Workdays.** Each of the family's days is booked exactly once. Wages are paid only for days that are booked to wages, and weeding clears only as many days of weeds as are booked to it. Sowing and harvesting take exactly the days that each field's kilograms need. No day is idle while weeds take a crop, or a crop that was ripe waits.
+- **Weakness.** The share of a week's days that the household's `weakness` gives is all lost or carried over. So over any run of weeks, the days lost are never more than the shares add up to, with any part that was carried in, and fall short of that by less than one day. None is lost after a week of full meals.
 - **Seed.** It's eaten only if that's ranked, the spare grain is gone, and each fallback ahead of it is exhausted. Otherwise it leaves the reserve only by being sown, by spoiling when there's no other grain, or by the player's setting a new reserve. A new reserve applies at once, and is what the player asked for, or the whole store if that's less.
 - **Hunger.** Each kilogram of the week's meals is reported as eaten, cut or unmet. None is unmet while there's spare grain, or a ranked fallback that isn't exhausted.
 - **The week's own money.** No seed is eaten while this week's wages, sales of goats or loans, of a kind that's ranked ahead of it, are still in hand and could buy a kilogram. No meal is unmet while those of any ranked kind could. Money that's raised after the meals, for a bill, doesn't count.
@@ -113,6 +126,7 @@ These hold for every call of `advance` that returns. *Spare* grain is what isn't
 - **Choices.** None is carried further than the player asked, and sowing, weeding and harvesting go to the field that's named. If nothing was done of a choice, it changes nothing, unless it sets an empty reserve or ranking.
 - **No hidden deals.** The books show just the sales, purchases, gifts, paid work, loans and repayments that the player chose, plus the forced sales and rent that are reported. They can differ only if a fallback that makes that kind of deal is reported.
 - **Money and goats.** Cash, debt, unpaid bills and the number of goats change by exactly what the books say. Grain is bought and sold at the week's prices. The family gets no more grain, goats, paid work or credit than the week offers, and cuts no more meals than it's willing to.
+- **Goats' deaths.** No goat dies unless the week's grazing is negative. Then as many die as it leaves below their breed's birth weight.
 - **Dues.** Each due, old or new, is listed in order, and gets its fee just when it's late and still owed. Every coin of it and its fee is paid or left. The payments add up to the cash book's line. A due is carried to the next week, on the same terms, just when something is left of it.
 - **Deadlines.** Unless the player chooses to pay it, nothing is paid or raised for a due before its deadline, or while it's put off. That's proved for what's paid, but only in part for what's raised: a family that raised money after its meals ends with less cash than the last kilogram, workday or borrowed coin brought. If it sold goats last, the limit is what the goats brought, however many were sold.
 - **Forced sales.** There's one only if cash doesn't cover the pressing dues, and every ranked bill fallback is exhausted. It takes the fewest kilograms that cover them, or else all the spare grain, and only then any goats.
@@ -123,7 +137,7 @@ These hold for every call of `advance` that returns. *Spare* grain is what isn't
 **Checked on every call:** no amount of grain, cash or days goes below zero, and nothing overflows. A breach would end the call with an error.
 
 **Only tested, against plain models:**
-- Later costs, the costs of dues, and comparisons. Nothing about them is proved. Their model has its own sums, but plays its weeks with `advance`.
+- Later costs, the costs of dues, and comparisons, including what relatives gave. None of their figures is proved. Their model has its own sums, but plays its weeks with `advance`.
 - That a fallback or a creditor sells no more goats than are needed, and which goats are sold. The proofs would allow the whole herd to go where one goat would do.
 - That each choice is carried as far as it can be, and that a fallback raises no more money for meals than they need.
 - The order in which the fallbacks and the fields are taken, and the amount in each step that's reported.
@@ -131,6 +145,7 @@ These hold for every call of `advance` that returns. *Spare* grain is what isn't
 - That money is raised for plain bills and dues, that they're paid as far as cash goes, and in what order. A charge for rent is one of the plain bills.
 - That a creditor does force a sale whenever it may, and what's reported as done of putting off a due.
 - That rent comes before any money is raised for bills and dues, and that a week's meals are exactly those of the same week without rent.
+- How large a share of the workdays a week's hunger costs.
 - How weeds grow and what they take, when a crop ripens, and the rate of interest.
 
-**Only tested, by examples:** the rest of the week's order; that stored grain gets a week older each week, and the oldest goes first; goats' prices, growth, births and deaths; how much hunger weakens a family; that the largest inputs don't overflow; and the Rust caller.
+**Only tested, by examples:** the rest of the week's order; that stored grain gets a week older each week, and the oldest goes first; goats' prices, growth and births, and which ones die; that the largest inputs don't overflow; and the Rust caller.

@@ -46,3 +46,7 @@ None of these breaks a written rule. The worst is first. Grain sells at 20, and 
 7. **Steady, mild hunger costs no work.** With 12 workdays and a `hunger_toll` of 5,000, a family that's 3 kg short every week misses 156 kg in a year, and loses no day. At 4 kg short, it loses 51.
 8. **Spoilage is right to a kilogram each week, but can drift over a year.** At the demo's rates, 49 weeks leave 78 of 123 fresh kilograms, or 3 of 20 kg that are two years old. Stored together they leave 87 kg, all from the fresh lot, and not 81. That was the worst of 7,500 stores.
 9. **Open dues slow `later_costs` too.** With about ten choices a week, and a due every two months, it took 2 s for 10 years, 25 s for 20, and 142 s for 30, by when 95 dues were open. Without the dues, 30 years took 12 s. README.md gives its time as the square of a game's length, and mentions open dues only beside `due_costs`.
+
+## What the owner decided
+
+Three things from the second review were faults, and are fixed: its cases 3 and 7, and the goat that dies while it gains weight in case 6. Every other case of both reviews stays as it is, and a landlord never takes the reserved seed.
