@@ -54,3 +54,21 @@ fn a_number_out_of_range_is_rejected() {
         assert_eq!(error.kind, stet::ErrorKind::InvalidArgument);
     }
 }
+
+#[test]
+fn a_household_can_carry_anything_less_than_a_lost_day() {
+    assert_eq!(household(100).part_day_lost, 0);
+
+    let carrying = |part_day_lost| Household { weakness: 10_000, part_day_lost, ..household(100) };
+    let mut week = week(CHEAP, vec![]);
+    week.family.workdays = 1000;
+    let outcome = advance(&carrying(9999), &week).unwrap();
+    assert_eq!((outcome.report.days.too_weak, outcome.household.part_day_lost), (1000, 9999));
+
+    for bad in [-1, 10_000] {
+        let Err(stet::Error::Call(error)) = advance(&carrying(bad), &week) else {
+            panic!("{bad} wasn't rejected");
+        };
+        assert_eq!(error.kind, stet::ErrorKind::InvalidArgument);
+    }
+}
