@@ -126,7 +126,7 @@ These hold for every call of `advance` that returns. *Spare* grain is what isn't
 - **Choices.** None is carried further than the player asked, and sowing, weeding and harvesting go to the field that's named. If nothing was done of a choice, it changes nothing, unless it sets an empty reserve or ranking.
 - **No hidden deals.** The books show just the sales, purchases, gifts, paid work, loans and repayments that the player chose, plus the forced sales and rent that are reported. They can differ only if a fallback that makes that kind of deal is reported.
 - **Money and goats.** Cash, debt, unpaid bills and the number of goats change by exactly what the books say. Grain is bought and sold at the week's prices. The family gets no more grain, goats, paid work or credit than the week offers, and cuts no more meals than it's willing to.
-- **Goats' deaths.** No goat dies unless the week's grazing is negative. Then as many die as it leaves below their breed's birth weight.
+- **Goats' deaths.** No goat dies unless the week's grazing is negative.
 - **Dues.** Each due, old or new, is listed in order, and gets its fee just when it's late and still owed. Every coin of it and its fee is paid or left. The payments add up to the cash book's line. A due is carried to the next week, on the same terms, just when something is left of it.
 - **Deadlines.** Unless the player chooses to pay it, nothing is paid or raised for a due before its deadline, or while it's put off. That's proved for what's paid, but only in part for what's raised: a family that raised money after its meals ends with less cash than the last kilogram, workday or borrowed coin brought. If it sold goats last, the limit is what the goats brought, however many were sold.
 - **Forced sales.** There's one only if cash doesn't cover the pressing dues, and every ranked bill fallback is exhausted. It takes the fewest kilograms that cover them, or else all the spare grain, and only then any goats.
@@ -148,4 +148,4 @@ These hold for every call of `advance` that returns. *Spare* grain is what isn't
 - How large a share of the workdays a week's hunger costs.
 - How weeds grow and what they take, when a crop ripens, and the rate of interest.
 
-**Only tested, by examples:** the rest of the week's order; that stored grain gets a week older each week, and the oldest goes first; goats' prices, growth and births, and which ones die; that the largest inputs don't overflow; and the Rust caller.
+**Only tested, by examples:** the rest of the week's order; that stored grain gets a week older each week, and the oldest goes first; goats' prices, growth and births, and which ones die of poor grazing; that the largest inputs don't overflow; and the Rust caller.
