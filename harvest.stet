@@ -1,26 +1,26 @@
 // Advances a farming household week by week. Importing hindsight adds its exports to the crate.
 
-import ./farm/bills { BillStep, ForcedSale, settle_bills }
-import ./farm/deals {
+import ./claims/choices_made {
+  amount_asked, bill_ranking, coins_chosen_for_dues, days_chosen_to_weed, food_ranking,
+  seed_reserved,
+}
+import ./claims/deal_books {
   Deal, booked, chosen, forced, has_no_deals_since, is_in_bill_steps, is_in_food_steps, is_made_by,
   taken_as_rent,
 }
-import ./farm/due_books {
+import ./claims/due_books {
   all_dues, are_carried_over, can_wait, fee_on, is_balanced, is_only_change, is_out_of_patience,
 }
-import ./farm/field { Field }
-import ./farm/field_books {
+import ./claims/fallbacks_left { means_left }
+import ./claims/field_books {
   FieldBook, add_up_to, all_reaped, books_since, closing_book, fields_balance, sown_in,
 }
+import ./farm/bills { BillStep, ForcedSale, settle_bills }
+import ./farm/field { Field }
 import ./farm/herd { max_goats }
 import ./farm/hindsight
 import ./farm/household { Household }
 import ./farm/meals { FoodStep, feed }
-import ./farm/means { means_left }
-import ./farm/orders {
-  amount_asked, bill_ranking, coins_chosen_for_dues, days_chosen_to_weed, food_ranking,
-  seed_reserved,
-}
 import ./farm/report { Report }
 import ./farm/turn { Turn }
 import ./farm/units { Count, whole }

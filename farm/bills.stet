@@ -1,7 +1,7 @@
 // Pays the dues and the plain bills, from cash, by the family's fallbacks, and last by force.
 
-import ./deals { Deal, booked, forced, is_in_bill_steps, raises_money }
-import ./due_books { is_change_from, is_only_change, is_out_of_patience }
+import ../claims/deal_books { Deal, booked, forced, is_in_bill_steps, raises_money }
+import ../claims/due_books { is_change_from, is_only_change, is_out_of_patience }
 import ./dues { owed_on, total_left }
 import ./household { BillFallback }
 import ./turn { Turn }

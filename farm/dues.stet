@@ -1,6 +1,6 @@
 // Bills with a deadline, and their accounts for one week.
 
-import ./due_books { all_dues, are_carried_over, are_paid_down_from, is_balanced }
+import ../claims/due_books { all_dues, are_carried_over, are_paid_down_from, is_balanced }
 import ./units { Count, Money, Sum }
 
 // The game's own number for a kind of due, such as school fees. Several dues may share one.

@@ -1,9 +1,11 @@
 // Feeds the family, from its spare grain and then by its fallbacks.
 
+import ../claims/deal_books { Deal, booked, finds_food, is_in_food_steps }
+import ../claims/meal_books {
+  bought_in, buys_a_kg, has_come_up, is_moved_only_by, meal_money, raised,
+}
 import ./bills { raise }
-import ./deals { Deal, booked, finds_food, is_in_food_steps }
 import ./household { BillFallback, FoodFallback }
-import ./purse { bought_in, buys_a_kg, has_come_up, meal_money, is_moved_only_by, raised }
 import ./turn { Turn }
 import ./units { Kg, Money }
 

@@ -1,13 +1,13 @@
 // A week in progress. Only this module can change the household, and each of its actions writes in
 // the books what it did. An action does as much as it can of what's wanted, and returns how much.
 
-import ./deals { has_no_deals_since }
-import ./due_books { are_carried_over, are_paid_down_from, is_out_of_patience }
+import ../claims/deal_books { has_no_deals_since }
+import ../claims/due_books { are_carried_over, are_paid_down_from, is_out_of_patience }
+import ../claims/fallbacks_left { Means, means_left }
+import ../claims/field_books { book_since, fields_balance, is_worked_from, one_book_changes }
 import ./dues { Account, Group, Label, carry_over, open_accounts, pay_toward, put_off }
 import ./field { Field }
-import ./field_books { book_since, fields_balance, is_worked_from, one_book_changes }
 import ./household { BillFallback, FoodFallback, Household }
-import ./means { Means, means_left }
 import ./report { DayBook, RentBook, Report }
 import ./units { Count, Days, Kg, Money, whole }
 import ./week { Week }

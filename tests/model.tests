@@ -3,7 +3,7 @@
 
 import ../harvest { advance }
 import ../farm/bills { BillStep, ForcedSale }
-import ../farm/dues { Due, DueLine, OpenDue }
+import ../farm/dues { Due, DueLine, OpenDue, put_off }
 import ../farm/field { Crop, Field }
 import ../farm/herd { Breed, Herd }
 import ../farm/household { BillFallback, FoodFallback, Household }

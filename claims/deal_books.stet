@@ -1,12 +1,12 @@
 // What a family sells, buys, gives, earns, borrows and repays, and what accounts for it. Only
 // claims use these terms.
 
-import ./bills { BillStep, ForcedSale }
-import ./household { BillFallback, FoodFallback }
-import ./meals { FoodStep }
-import ./report { RentBook, Report }
-import ./units { Count }
-import ./week { Choice }
+import ../farm/bills { BillStep, ForcedSale }
+import ../farm/household { BillFallback, FoodFallback }
+import ../farm/meals { FoodStep }
+import ../farm/report { RentBook, Report }
+import ../farm/units { Count }
+import ../farm/week { Choice }
 
 pub spec type Deal =
   | sell_grain

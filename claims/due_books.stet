@@ -1,11 +1,11 @@
 // What a week's dues should come to, worked out from their terms and the player's choices. Only
 // claims use these terms.
 
-import ./bills { BillStep, ForcedSale }
-import ./dues { Account, Due, DueLine, OpenDue }
-import ./household { BillFallback }
-import ./report { Report }
-import ./week { Choice, Market }
+import ../farm/bills { BillStep, ForcedSale }
+import ../farm/dues { Account, Due, DueLine, OpenDue }
+import ../farm/household { BillFallback }
+import ../farm/report { Report }
+import ../farm/week { Choice, Market }
 
 // The week's dues, old and new, in order of arrival and before their fees.
 pub spec fn all_dues(carried: [OpenDue], brought: [Due]) -> [OpenDue] {

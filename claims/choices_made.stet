@@ -1,10 +1,10 @@
 // What the player's choices have settled, worked out from the choices alone, and from how much of
 // each was done. `done` has an entry for each choice made so far. Only claims use these terms.
 
-import ./dues { Label }
-import ./household { BillFallback, FoodFallback }
-import ./units { Count }
-import ./week { Choice }
+import ../farm/dues { Label }
+import ../farm/household { BillFallback, FoodFallback }
+import ../farm/units { Count }
+import ../farm/week { Choice }
 
 pub spec fn amount_asked(choice: Choice) -> Int {
   match choice {

@@ -2,11 +2,11 @@
 // terms. `mealtime` is the week as it stood when the meals began, and `count` is how many of the
 // ranked fallbacks have come up.
 
-import ./deals { finds_food }
-import ./household { FoodFallback }
-import ./meals { FoodStep }
-import ./report { CashBook }
-import ./turn { Turn }
+import ../farm/household { FoodFallback }
+import ../farm/meals { FoodStep }
+import ../farm/report { CashBook }
+import ../farm/turn { Turn }
+import ./deal_books { finds_food }
 
 pub spec fn has_come_up(fallback: FoodFallback, ranking: [FoodFallback], count: Int) -> Bool {
   ranking.find(fallback) is some(rank) and rank < count

@@ -2,9 +2,9 @@
 // week by how it ended, and don't share Turn.has_exhausted, so that a slip in that rule can't hide
 // itself.
 
-import ./household { BillFallback, FoodFallback, Household }
-import ./report { Report }
-import ./week { Week }
+import ../farm/household { BillFallback, FoodFallback, Household }
+import ../farm/report { Report }
+import ../farm/week { Week }
 
 pub spec data Means {
   spare_grain: Int,

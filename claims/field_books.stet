@@ -1,9 +1,9 @@
 // The books of the grain that's in the fields. Only claims use these terms.
 
-import ./field { CropLoss, Field }
-import ./report { Report }
-import ./units { Count }
-import ./week { Choice }
+import ../farm/field { CropLoss, Field }
+import ../farm/report { Report }
+import ../farm/units { Count }
+import ../farm/week { Choice }
 
 // The kilograms that a week has put into one field, and taken from it.
 pub spec data FieldBook { sown: Int, reaped: Int, sowing_days: Int, harvesting_days: Int }
