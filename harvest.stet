@@ -9,12 +9,13 @@ import ./claims/deal_books {
   taken_as_rent,
 }
 import ./claims/due_books {
-  all_dues, are_carried_over, can_wait, fee_on, is_balanced, is_only_change, is_out_of_patience,
+  all_dues, are_carried_over, can_wait, fee_on, is_balanced, is_out_of_patience,
 }
 import ./claims/fallbacks_left { means_left }
 import ./claims/field_books {
   FieldBook, add_up_to, all_reaped, books_since, closing_book, fields_balance, sown_in,
 }
+import ./claims/leftover_cash { is_only_leftover }
 import ./farm/bills { BillStep, ForcedSale, settle_bills }
 import ./farm/field { Field }
 import ./farm/herd { max_goats }
@@ -217,7 +218,7 @@ export fn advance(household: Household, week: Week) -> Outcome fails Problem {
 
   // Nor is money raised for it, to be left lying in the family's hands.
   claim if succeeds {
-    is_only_change(
+    is_only_leftover(
       result.household.cash, result.bill_steps, result.forced_sale, result.report, week.market,
     )
   }

@@ -1,11 +1,8 @@
 // What a week's dues should come to, worked out from their terms and the player's choices. Only
 // claims use these terms.
 
-import ../farm/bills { BillStep, ForcedSale }
 import ../farm/dues { Account, Due, DueLine, OpenDue }
-import ../farm/household { BillFallback }
-import ../farm/report { Report }
-import ../farm/week { Choice, Market }
+import ../farm/week { Choice }
 
 // The week's dues, old and new, in order of arrival and before their fees.
 pub spec fn all_dues(carried: [OpenDue], brought: [Due]) -> [OpenDue] {
@@ -61,29 +58,5 @@ pub spec fn are_paid_down_from(accounts: [Account], earlier: [Account]) -> Bool 
       and account.fee == earlier[at].fee
       and account.paid + account.left == earlier[at].paid + earlier[at].left
       and account.left <= earlier[at].left
-  }
-}
-
-// If anything was raised after the meals, `cash` is only the change from the last of it.
-pub spec fn is_only_change(
-  cash: Int,
-  steps: [BillStep],
-  sale: ForcedSale,
-  report: Report,
-  market: Market,
-) -> Bool {
-  if sale.goats > 0 { return cash < report.cash.goat_sales }
-  if sale.grain > 0 { return cash < market.grain.sell }
-
-  step = steps.last() else return true
-  is_change_from(cash, step.fallback, step.raised, market)
-}
-
-pub spec fn is_change_from(cash: Int, source: BillFallback, raised: Int, market: Market) -> Bool {
-  match source {
-    :sell_grain => cash < market.grain.sell
-    :work_for_wages => cash < market.daily_wage
-    :sell_goats => cash < raised
-    :borrow => cash <= 0
   }
 }

@@ -1,9 +1,11 @@
 // Pays the dues and the plain bills, from cash, by the family's fallbacks, and last by force.
 
 import ../claims/deal_books { Deal, booked, forced, is_in_bill_steps, raises_money }
-import ../claims/due_books { is_change_from, is_only_change, is_out_of_patience }
+import ../claims/due_books { is_out_of_patience }
+import ../claims/leftover_cash { is_leftover_from, is_only_leftover }
 import ./dues { owed_on, total_left }
 import ./household { BillFallback }
+import ./raising { raise_money }
 import ./turn { Turn }
 import ./units { Count, Kg, Money }
 
@@ -27,7 +29,7 @@ pub fn settle_bills(edit turn: Turn) -> (List<BillStep>, ForcedSale) {
     (old turn).accounts[at].is_in(:payable) or account.paid == (old turn).accounts[at].paid
   }
 
-  claim is_only_change(turn.home.cash, result.0, result.1, turn.report, turn.week.market)
+  claim is_only_leftover(turn.home.cash, result.0, result.1, turn.report, turn.week.market)
   claim if result.1 != ForcedSale {} {
     (old turn).accounts.any(account => account.left > 0 and is_out_of_patience(account.due))
       and every fallback in turn.home.bill_fallbacks { not turn.could_raise(fallback) }
@@ -44,9 +46,9 @@ pub fn settle_bills(edit turn: Turn) -> (List<BillStep>, ForcedSale) {
     invariant turn.home.cash >= demanded
       or every tried in turn.home.bill_fallbacks[..rank] { not turn.could_raise(tried) }
 
-    // Any cash beyond what's demanded is change from the last step.
+    // Any cash beyond what's demanded is left over from the last step.
     invariant if steps.last() is some(step) {
-      is_change_from(turn.home.cash - demanded, step.fallback, step.raised, turn.week.market)
+      is_leftover_from(turn.home.cash - demanded, step.fallback, step.raised, turn.week.market)
     }
 
     cash = turn.home.cash
@@ -80,7 +82,7 @@ fn force_sale(edit turn: Turn) -> ForcedSale {
   claim result.goats == 0 or result.grain * price < lacking
   claim turn.home.cash >= needed or turn.home.herd.goats.is_empty()
   claim result != ForcedSale {} or turn.home.cash == old turn.home.cash
-  claim is_only_change(turn.home.cash - needed, [], result, turn.report, turn.week.market)
+  claim is_only_leftover(turn.home.cash - needed, [], result, turn.report, turn.week.market)
   claim result.goats == 0 or turn.report.cash.goat_sales > 0
 
   claim turn.carries_on(old turn) and turn.regains_nothing(old turn)
@@ -116,7 +118,7 @@ fn top_up(edit turn: Turn, source: BillFallback, needed: Money) -> Count {
   claim turn.home.cash >= needed or not turn.could_raise(source)
   claim result == 0
     or (old turn.home.cash < needed
-      and is_change_from(
+      and is_leftover_from(
         turn.home.cash - needed,
         source,
         turn.home.cash - old turn.home.cash,
@@ -125,23 +127,5 @@ fn top_up(edit turn: Turn, source: BillFallback, needed: Money) -> Count {
   claim source is not :sell_goats
     or turn.home.cash - old turn.home.cash <= turn.report.cash.goat_sales
 
-  if turn.home.cash >= needed { 0 } else { raise(edit turn, source, needed - turn.home.cash) }
-}
-
-// Gives up the fewest kilograms, days or goats that raise `target`, or else all that it can.
-// Returns how many that was, or for a loan, the coins.
-pub fn raise(edit turn: Turn, source: BillFallback, target: Money) -> Count {
-  claim turn.carries_on(old turn) and turn.regains_nothing(old turn)
-  claim every deal: Deal {
-    booked(deal, turn.report) == booked(deal, old turn.report)
-      or (raises_money(deal, source) and turn.home.cash > old turn.home.cash)
-  }
-
-  market = turn.week.market
-  match source {
-    :sell_grain => turn.sell_grain(target.ceil_div(market.grain.sell))
-    :work_for_wages => turn.work_for_wages(target.ceil_div(market.daily_wage))
-    :sell_goats => turn.sell_goats(turn.home.herd.goats.size, target)
-    :borrow => turn.borrow(target)
-  }
+  if turn.home.cash >= needed { 0 } else { raise_money(edit turn, source, needed - turn.home.cash) }
 }

@@ -4,8 +4,8 @@ import ../claims/deal_books { Deal, booked, finds_food, is_in_food_steps }
 import ../claims/meal_books {
   bought_in, buys_a_kg, has_come_up, is_moved_only_by, meal_money, raised,
 }
-import ./bills { raise }
 import ./household { BillFallback, FoodFallback }
+import ./raising { raise_money }
 import ./turn { Turn }
 import ./units { Kg, Money }
 
@@ -208,7 +208,7 @@ fn fall_back(edit turn: Turn, fallback: FoodFallback, savings: Money) {
 fn raise_and_buy_meals(edit turn: Turn, source: BillFallback, savings: Money) {
   cost = min(turn.shortfall(), turn.grain_on_sale()) * turn.week.market.grain.buy
   purse = turn.home.cash - savings
-  if cost > purse { _ = raise(edit turn, source, cost - purse) }
+  if cost > purse { _ = raise_money(edit turn, source, cost - purse) }
   buy_meals(edit turn, savings)
 }
 
