@@ -84,8 +84,8 @@ export fn advance(household: Household, week: Week) -> Outcome fails Problem {
 
   // The store loses its share to within a kilogram, however its grain is divided into lots.
   claim if succeeds {
-    due = household.store.due_to_spoil(week.season.store_loss)
-    -whole < result.report.grain.lost * whole - due < whole
+    exact = household.store.exact_spoilage(week.season.store_loss)
+    -whole < result.report.grain.lost * whole - exact < whole
   }
 
   // **Fields.** What has left each field was lost, or else was ripe and reached the store. Sowing

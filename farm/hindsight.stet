@@ -91,15 +91,16 @@ export fn compare(start: Household, played: [Week], other: [Week]) -> List<Effec
 }
 
 fn play(take home: Household, weeks: [Week]) -> List<Outcome> {
-  // **Weakness.** Over any number of weeks, it takes what's due, or less by only part of a day.
+  // **Weakness.** Over any number of weeks, it takes its toll, or less by only part of a day.
   claim if succeeds {
-    result.size == weeks.size and 0 <= work_due(old home, weeks, result) - work_lost(result) < whole
+    result.size == weeks.size
+      and 0 <= exact_toll(old home, weeks, result) - work_lost(result) < whole
   }
 
   var outcomes = List<Outcome>()
   for at, week in weeks {
     invariant outcomes.size == at and home.weakness == weakness_after(old home, outcomes)
-    invariant work_due(old home, weeks, outcomes) == work_lost(outcomes) + home.part_day_lost
+    invariant exact_toll(old home, weeks, outcomes) == work_lost(outcomes) + home.part_day_lost
 
     outcome = advance(home, week)
     home = outcome.household
@@ -110,10 +111,10 @@ fn play(take home: Household, weeks: [Week]) -> List<Outcome> {
 }
 
 // The weeks' shares of their workdays, and the part that `start` carried, in shares of a day.
-spec fn work_due(start: Household, weeks: [Week], outcomes: [Outcome]) -> Int {
+spec fn exact_toll(start: Household, weeks: [Week], outcomes: [Outcome]) -> Int {
   week = weeks.get(outcomes.size - 1) else return start.part_day_lost
   earlier = outcomes[..outcomes.size - 1]
-  work_due(start, weeks, earlier) + week.family.workdays * weakness_after(start, earlier)
+  exact_toll(start, weeks, earlier) + week.family.workdays * weakness_after(start, earlier)
 }
 
 spec fn weakness_after(start: Household, outcomes: [Outcome]) -> Int {

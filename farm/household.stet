@@ -14,7 +14,7 @@ pub data Household {
   fields: List<Field> = [],
   // What's been borrowed and not repaid.
   debt: Sum = 0,
-  // Bills, interest and charges for rent that couldn't be paid. They're due again next week.
+  // Bills, interest and charges for rent that couldn't be paid. They join next week's bill.
   unpaid_bills: Money = 0,
   // The dues that are still owed, in order of arrival.
   dues: List<OpenDue> = [],

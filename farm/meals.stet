@@ -34,7 +34,7 @@ fn Savings.at_mealtime(turn: Turn) -> Savings {
 }
 
 fn Savings.free_for(edit self, fallback: FoodFallback) {
-  due = match fallback {
+  freed = match fallback {
     :spend_cash => @cash
     :work_for_wages => replace(edit @wages, 0)
     :sell_goats => replace(edit @goat_sales, 0)
@@ -43,7 +43,7 @@ fn Savings.free_for(edit self, fallback: FoodFallback) {
   }
 
   // Other choices may have spent some of it.
-  @cash -= min(due, @cash)
+  @cash -= min(freed, @cash)
 }
 
 // These are the savings once the first `count` fallbacks have come up.

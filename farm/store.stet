@@ -23,7 +23,7 @@ pub spec fn Store.held(self) -> Int { @lots.sum(lot => lot.kg) }
 pub spec fn Store.has_its_seed(self) -> Bool { @seed <= @held() }
 
 // What a week should take of the whole store, in ten-thousandths of a kilogram.
-pub spec fn Store.due_to_spoil(self, season_loss: Int) -> Int {
+pub spec fn Store.exact_spoilage(self, season_loss: Int) -> Int {
   spoilage(@lots, @fresh_loss + season_loss, @loss_rise)
 }
 
@@ -93,7 +93,7 @@ fn take_oldest(edit lots: List<Lot>, kg: Kg) {
 pub fn Store.age(edit self, season_loss: Share) -> Kg {
   claim @held() == old @held() - result
   claim @seed == min(old @seed, @held())
-  claim result * whole + @spoiling == (old self).due_to_spoil(season_loss) + old @spoiling
+  claim result * whole + @spoiling == (old self).exact_spoilage(season_loss) + old @spoiling
 
   // The game may list its lots in any order.
   @lots.sort_by(lot => -lot.weeks_old)

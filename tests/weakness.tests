@@ -55,16 +55,16 @@ type Diet { eaten: Few, cut: Few, unmet: Few, is_full: Bool, workdays: Workdays,
 
 test "a game's lost days are its weeks' shares, to within part of a day" (diets: List<Diet>) {
   var home = Household { ..dependent_home(), food_fallbacks: [:ask_kin, :eat_less] }
-  var share = 0, due = 0, lost = 0
+  var share = 0, exact = 0, lost = 0
   for diet in diets {
     (cut, unmet) = if diet.is_full { (0, 0) } else { (diet.cut, diet.unmet) }
     food = diet.eaten + cut + unmet
     family = Family { food, workdays: diet.workdays, can_cut: cut, hunger_toll: diet.toll }
     outcome = advance(home, Week { ..week_with_kin(diet.eaten), family })
 
-    due += diet.workdays * share
+    exact += diet.workdays * share
     lost += outcome.report.days.too_weak * 10_000
-    expect lost <= due < lost + 10_000
+    expect lost <= exact < lost + 10_000
     expect share > 0 or outcome.report.days.too_weak == 0
 
     share = if food == 0 { 0 } else { diet.toll * (cut + unmet) / food }
