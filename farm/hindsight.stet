@@ -52,15 +52,12 @@ pub data DueCost {
 // Returns, for each choice in order, the difference that it has made by the end of the last week.
 // `start` is the household before the first of the weeks.
 export fn later_costs(start: Household, weeks: [Week]) -> List<LaterCost> fails Problem {
-  outcomes = play(start, weeks)
+  game = Game.new(start, weeks)
   var costs = List<LaterCost>()
   for week in 0..weeks.size {
-    home = if week == 0 { start } else { outcomes[week - 1].household }
     for position, choice in weeks[week].choices {
-      var without = copy weeks[week..]
-      _ = without[0].choices.remove(position)
-      effects = running_effects(weeks[week..], outcomes[week..], play(home, without))
-      costs.push(LaterCost { week, position, choice, effect: effects[effects.size - 1] })
+      effect = game.effect_of(week, :choice(position))
+      costs.push(LaterCost { week, position, choice, effect })
     }
   }
 
@@ -69,15 +66,12 @@ export fn later_costs(start: Household, weeks: [Week]) -> List<LaterCost> fails 
 
 // Returns the same for each due that the weeks brought. Those that `start` carries aren't listed.
 export fn due_costs(start: Household, weeks: [Week]) -> List<DueCost> fails Problem {
-  outcomes = play(start, weeks)
+  game = Game.new(start, weeks)
   var costs = List<DueCost>()
   for week in 0..weeks.size {
-    home = if week == 0 { start } else { outcomes[week - 1].household }
     for position, due in weeks[week].dues {
-      var without = copy weeks[week..]
-      _ = without[0].dues.remove(position)
-      effects = running_effects(weeks[week..], outcomes[week..], play(home, without))
-      costs.push(DueCost { week, position, due, effect: effects[effects.size - 1] })
+      effect = game.effect_of(week, :due(position))
+      costs.push(DueCost { week, position, due, effect })
     }
   }
 
@@ -88,6 +82,29 @@ export fn due_costs(start: Household, weeks: [Week]) -> List<DueCost> fails Prob
 export fn compare(start: Household, played: [Week], other: [Week]) -> List<Effect> fails Problem {
   if played.size != other.size { fail :different_lengths }
   running_effects(played, play(start, played), play(start, other))
+}
+
+// The weeks as they were played.
+type Game { start: read Household, weeks: [Week], outcomes: List<Outcome> }
+
+// What a replay leaves out, by its position in its week.
+type Cause = choice(Size) | due(Size)
+
+fn Game.new(start: Household, weeks: [Week]) -> Game {
+  Game { start, weeks, outcomes: play(start, weeks) }
+}
+
+// Returns the difference that one of a week's choices or dues has made by the end of the game.
+fn Game.effect_of(self, week: Size, cause: Cause) -> Effect {
+  var without = copy @weeks[week..]
+  match cause {
+    :choice(position) => _ = without[0].choices.remove(position)
+    :due(position) => _ = without[0].dues.remove(position)
+  }
+
+  home = if week == 0 { @start } else { @outcomes[week - 1].household }
+  effects = running_effects(@weeks[week..], @outcomes[week..], play(home, without))
+  effects[effects.size - 1]
 }
 
 fn play(take home: Household, weeks: [Week]) -> List<Outcome> {
