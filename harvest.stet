@@ -5,7 +5,7 @@ import ./claims/choices_made {
   seed_reserved,
 }
 import ./claims/deal_books {
-  Deal, booked, chosen, forced, has_no_deals_since, is_in_bill_steps, is_in_food_steps, is_made_by,
+  Deal, booked, chosen, forced, has_no_deals_since, is_in_bill_steps, is_in_food_steps,
   taken_as_rent,
 }
 import ./claims/due_books {
@@ -17,7 +17,9 @@ import ./claims/field_books {
 }
 import ./claims/leftover_cash { is_only_leftover }
 import ./farm/bills { BillStep, ForcedSale, settle_bills }
+import ./farm/choices { carry_out_choices }
 import ./farm/field { Field }
+import ./farm/fieldwork { harvest_fields, weed_fields }
 import ./farm/herd { max_goats }
 import ./farm/hindsight
 import ./farm/household { Household }
@@ -25,7 +27,7 @@ import ./farm/meals { FoodStep, feed }
 import ./farm/report { Report }
 import ./farm/turn { Turn }
 import ./farm/units { Count, whole }
-import ./farm/week { Choice, Week }
+import ./farm/week { Week }
 
 pub data Outcome {
   // The household at the end of the week, to pass in with the next one.
@@ -322,158 +324,6 @@ export fn advance(household: Household, week: Week) -> Outcome fails Problem {
 
   proof growth_keeps_books(household, week, worked, outcome)
   outcome
-}
-
-fn carry_out_choices(edit turn: Turn) -> List<Count> {
-  claim result.size == turn.week.choices.size
-  claim every at, choice in turn.week.choices { result[at] <= amount_asked(choice) }
-  claim turn.follows(old turn) and turn.keeps_fields(old turn)
-  claim turn.week.choices.any(choice => choice is :reserve_seed(_)) or turn.keeps_seed(old turn)
-  claim turn.home.fields.size == old turn.home.fields.size
-  claim every at, field in turn.home.fields {
-    field.sown() == (old turn).home.fields[at].sown() + sown_in(at, turn.week.choices, result)
-  }
-
-  claim turn.report.seed_eaten == old turn.report.seed_eaten
-  claim turn.report.grain.lost == old turn.report.grain.lost
-  claim turn.home.store.seed == seed_reserved(old turn.home.store.seed, turn.week.choices, result)
-  claim turn.home.food_fallbacks == food_ranking(old turn.home.food_fallbacks, turn.week.choices)
-  claim turn.home.bill_fallbacks == bill_ranking(old turn.home.bill_fallbacks, turn.week.choices)
-  claim turn.report.days.weeding
-    == old turn.report.days.weeding + days_chosen_to_weed(turn.week.choices, result)
-  claim turn.report.cash.dues_paid
-    == old turn.report.cash.dues_paid + coins_chosen_for_dues(none, turn.week.choices, result)
-  claim every deal: Deal {
-    booked(deal, turn.report)
-      == booked(deal, old turn.report) + chosen(deal, turn.week.choices, result)
-  }
-
-  claim turn.keeps_accounts(old turn)
-  claim every at, account in turn.accounts {
-    account.paid
-      <= (old turn).accounts[at].paid
-        + coins_chosen_for_dues(account.due.label, turn.week.choices, result)
-  }
-
-  claim every account in turn.accounts {
-    if can_wait(account.due, turn.week.choices) { account.left == 0 or not account.is_in(:payable) }
-  }
-
-  week = turn.week
-  var done = List<Count>()
-  for position, choice in week.choices {
-    invariant done.size == position and turn.home.fields.size == old turn.home.fields.size
-
-    done.push(carry_out(edit turn, choice))
-  }
-
-  done
-}
-
-fn carry_out(edit turn: Turn, choice: Choice) -> Count {
-  claim result <= amount_asked(choice)
-  claim turn.follows(old turn) and turn.keeps_fields(old turn)
-  claim choice is :reserve_seed(_) or turn.keeps_seed(old turn)
-  claim turn.home.fields.size == old turn.home.fields.size
-  claim every at, field in turn.home.fields {
-    sown = if choice is :sow(index, _) and index == at { result } else { 0 }
-    field.sown() == (old turn).home.fields[at].sown() + sown
-  }
-
-  // What's said to be done is what the books show, and no other deal is made.
-  claim every deal: Deal {
-    booked(deal, turn.report)
-      == booked(deal, old turn.report) + if is_made_by(deal, choice) { result } else { 0 }
-  }
-
-  // **Hindsight.** A choice of which nothing was done leaves no trace that could be blamed on it.
-  // An empty reserve or ranking does replace the old one.
-  claim result > 0
-    or choice is :reserve_seed(_) | :rank_food_fallbacks(_) | :rank_bill_fallbacks(_)
-    or (turn.home == old turn.home
-      and turn.report == old turn.report
-      and turn.accounts == old turn.accounts)
-
-  // Grain is sold or given until there's nothing left but the seed.
-  claim if choice is :sell_grain(kg) | :give_grain(kg) {
-    result == min(kg, old turn.home.store.held() - old turn.home.store.seed)
-  }
-
-  // A new reserve is what the player asked for, or else all that's in the store.
-  claim if choice is :reserve_seed(kg) { result == min(kg, old turn.home.store.held()) }
-  claim turn.report.seed_eaten == old turn.report.seed_eaten
-  claim turn.report.grain.lost == old turn.report.grain.lost
-  claim turn.home.store.seed == match choice {
-    :reserve_seed(_) => result
-    :sow(_, _) => max(old turn.home.store.seed - result, 0)
-    else => old turn.home.store.seed
-  }
-
-  claim turn.home.food_fallbacks == food_ranking(old turn.home.food_fallbacks, [choice])
-  claim turn.home.bill_fallbacks == bill_ranking(old turn.home.bill_fallbacks, [choice])
-  claim turn.report.days.weeding
-    == old turn.report.days.weeding + if choice is :weed(_, _) { result } else { 0 }
-  claim turn.report.cash.dues_paid
-    == old turn.report.cash.dues_paid + if choice is :pay_dues(_, _) { result } else { 0 }
-
-  // Only the dues that are named are paid, and those that are put off are left out of the bills.
-  claim turn.keeps_accounts(old turn)
-  claim every at, account in turn.accounts {
-    before = (old turn).accounts[at]
-    is_named = choice is :pay_dues(label, _) and label == account.due.label
-    account.paid <= before.paid + (if is_named { result } else { 0 })
-      and (account.is_put_off or not before.is_put_off)
-      and if can_wait(account.due, [choice]) { account.left == 0 or not account.is_in(:payable) }
-  }
-
-  // Weeding and harvesting go to the field that's named, and to no other.
-  claim every at, field in turn.home.fields {
-    before = (old turn).home.fields[at]
-    weeded = if choice is :weed(index, _) and index == at { result } else { 0 }
-    field.weeds() == before.weeds() - weeded
-      and if choice is :harvest(index, _) and index == at {
-        field.ripe() == max(before.ripe() - result * before.plot.harvested_per_day, 0)
-      } else {
-        field.ripe() == before.ripe()
-      }
-  }
-
-  match choice {
-    :sell_grain(kg) => turn.sell_grain(kg)
-    :buy_grain(kg) => turn.buy_grain(kg)
-    :give_grain(kg) => turn.give_grain(kg)
-    :reserve_seed(kg) => turn.reserve_seed(kg)
-    :work_for_wages(days) => turn.work_for_wages(days)
-    :sow(field, kg) => turn.sow(field, kg)
-    :weed(field, days) => turn.weed(field, days)
-    :harvest(field, days) => turn.harvest(field, days)
-    :sell_goats(count) => turn.sell_goats(count)
-    :buy_goats(count) => turn.buy_goats(count)
-    :borrow(amount) => turn.borrow(amount)
-    :repay(amount) => turn.repay(amount)
-    :pay_dues(label, amount) => turn.pay_dues(:labeled(label), amount)
-    :put_off_dues(label) => turn.put_off_dues(label)
-    :rank_food_fallbacks(ranking) => turn.rank_food_fallbacks(ranking)
-    :rank_bill_fallbacks(ranking) => turn.rank_bill_fallbacks(ranking)
-  }
-}
-
-fn harvest_fields(edit turn: Turn) {
-  proved require turn.report.days.total() == turn.week.family.workdays
-  claim turn.carries_on(old turn) and has_no_deals_since(old turn.report, turn.report)
-  claim turn.report.days.idle == 0 or turn.home.fields.all(field => field.ripe() == 0)
-
-  for index in 0..turn.home.fields.size { _ = turn.harvest(index, turn.week.family.workdays) }
-}
-
-fn weed_fields(edit turn: Turn) {
-  proved require turn.report.days.total() == turn.week.family.workdays
-  claim turn.carries_on(old turn) and turn.keeps_meals(old turn) and turn.regains_nothing(old turn)
-  claim has_no_deals_since(old turn.report, turn.report)
-  claim turn.report.days.idle == 0 or turn.home.fields.all(field => field.weeds() == 0)
-  claim every at, field in turn.home.fields { field.ripe() == (old turn).home.fields[at].ripe() }
-
-  for index in 0..turn.home.fields.size { _ = turn.weed(index, turn.week.family.workdays) }
 }
 
 // Each field's book for the week, worked out from what the caller can see. There are none unless
