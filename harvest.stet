@@ -12,18 +12,16 @@ import ./claims/due_books {
   all_dues, are_carried_over, can_wait, fee_on, is_balanced, is_out_of_patience,
 }
 import ./claims/fallbacks_left { means_left }
-import ./claims/field_books {
-  FieldBook, add_up_to, all_reaped, books_since, closing_book, fields_balance, sown_in,
-}
+import ./claims/field_books { add_up_to, all_reaped, field_books, growth_keeps_books }
 import ./claims/leftover_cash { is_only_leftover }
+import ./claims/playable { is_playable }
 import ./farm/bills { BillStep, ForcedSale, settle_bills }
 import ./farm/choices { carry_out_choices }
-import ./farm/field { Field }
 import ./farm/fieldwork { harvest_fields, weed_fields }
-import ./farm/herd { max_goats }
 import ./farm/hindsight
 import ./farm/household { Household }
 import ./farm/meals { FoodStep, feed }
+import ./farm/refusals { Problem, find_problem }
 import ./farm/report { Report }
 import ./farm/turn { Turn }
 import ./farm/units { Count, whole }
@@ -40,19 +38,6 @@ pub data Outcome {
   bill_steps: List<BillStep>,
   forced_sale: ForcedSale,
   report: Report,
-}
-
-pub type Problem = no_such_field(Size) | seed_not_in_store | too_large | different_lengths
-
-pub Problem is Shown {
-  fn text(self) -> Text {
-    match self {
-      :no_such_field(index) => "the household has no field {index}"
-      :seed_not_in_store => "more seed is reserved than the store holds"
-      :too_large => "the household holds more than a week's arithmetic can count"
-      :different_lengths => "the plans to compare have different numbers of weeks"
-    }
-  }
 }
 
 // Plays one week. The same household and week always give the same outcome.
@@ -324,92 +309,4 @@ export fn advance(household: Household, week: Week) -> Outcome fails Problem {
 
   proof growth_keeps_books(household, week, worked, outcome)
   outcome
-}
-
-// Each field's book for the week, worked out from what the caller can see. There are none unless
-// the outcome has a field and a loss for each field that the household began with.
-spec fn field_books(start: Household, week: Week, outcome: Outcome) -> [FieldBook] {
-  fields = outcome.household.fields
-  losses = outcome.report.crop_losses
-  if fields.size != start.fields.size or losses.size != fields.size { return [] }
-
-  range_list(0, fields.size).map(
-    at => closing_book(
-      start.fields[at],
-      sown_in(at, week.choices, outcome.done),
-      losses[at],
-      fields[at],
-    )
-  )
-}
-
-// The books of the `worked` fields still stand once their crops have grown.
-proof fn growth_keeps_books(start: Household, week: Week, worked: [Field], outcome: Outcome) {
-  spec fields = outcome.household.fields
-  spec losses = outcome.report.crop_losses
-  spec books = field_books(start, week, outcome)
-
-  require fields_balance(start.fields, worked, outcome.report)
-  require fields.size == worked.size and losses.size == worked.size
-  require every at, field in worked {
-    field.sown() == start.fields[at].sown() + sown_in(at, week.choices, outcome.done)
-  }
-
-  require every at, field in fields { field.has_grown_from(worked[at], losses[at]) }
-
-  claim books.size == start.fields.size and add_up_to(books, outcome.report)
-  claim every at, field in start.fields { 0 <= books[at].reaped <= field.ripe() }
-
-  prove books == books_since(start.fields, worked)
-}
-
-spec fn is_playable(household: Household, week: Week) -> Bool {
-  is_within_limits(household) and household.store.has_its_seed() and every choice in week.choices {
-    if choice is :sow(field, _) | :weed(field, _) | :harvest(field, _) {
-      field < household.fields.size
-    }
-  }
-}
-
-// The limits that README.md promises, written apart from is_too_large so that neither can drift.
-spec fn is_within_limits(household: Household) -> Bool {
-  household.store.held() <= 1_000_000_000
-    and household.store.lots.all(lot => lot.weeks_old <= 1_000_000_000)
-    and household.fields.all(field => field.weeds() <= 1_000_000_000)
-    and household.herd.goats.size <= 1_000_000
-    and max(household.cash, household.unpaid_bills) <= 1_000_000_000_000_000_000
-    and household.dues.sum(due => due.owed) <= 1_000_000_000_000_000_000
-    and household.dues.all(due => due.weeks_to_deadline - 1 >= Int.min_value())
-}
-
-fn find_problem(household: Household, week: Week) -> Problem? {
-  claim (result is none) == is_playable(household, week)
-
-  if is_too_large(household) { return :too_large }
-  if household.store.seed > household.store.total() { return :seed_not_in_store }
-  for choice in week.choices {
-    :sow(field, _) | :weed(field, _) | :harvest(field, _) = choice else continue
-    if field >= household.fields.size { return :no_such_field(field) }
-  }
-
-  none
-}
-
-// What builds up over the weeks can't be limited by a type. With no more than these, a week that
-// sells everything at the highest price still fits in 64 bits.
-const max_stored = 1_000_000_000
-const max_age = 1_000_000_000
-const max_weeds = 1_000_000_000
-const max_money = 1_000_000_000_000_000_000
-
-fn is_too_large(household: Household) -> Bool {
-  lots = household.store.lots
-  lots.sum(lot => i128(lot.kg)) > max_stored
-    or lots.any(lot => lot.weeks_old > max_age)
-    or household.fields.any(field => field.weeds() > max_weeds)
-    or household.herd.goats.size > max_goats
-    or household.cash > max_money
-    or household.unpaid_bills > max_money
-    or household.dues.sum(due => i128(due.owed)) > max_money
-    or household.dues.any(due => due.weeks_to_deadline == Int.min_value())
 }

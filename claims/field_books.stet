@@ -1,9 +1,11 @@
 // The books of the grain that's in the fields. Only claims use these terms.
 
+import ../harvest { Outcome }
 import ../farm/field { CropLoss, Field }
+import ../farm/household { Household }
 import ../farm/report { Report }
 import ../farm/units { Count }
-import ../farm/week { Choice }
+import ../farm/week { Choice, Week }
 
 // The kilograms that a week has put into one field, and taken from it.
 pub spec data FieldBook { sown: Int, reaped: Int, sowing_days: Int, harvesting_days: Int }
@@ -37,9 +39,26 @@ pub spec fn sown_in(index: Int, choices: [Choice], done: [Count]) -> Int {
 }
 
 // A field's book for a whole week. Whatever has left the field, and wasn't lost, counts as reaped.
-pub spec fn closing_book(start: Field, sown: Int, loss: CropLoss, end: Field) -> FieldBook {
+spec fn closing_book(start: Field, sown: Int, loss: CropLoss, end: Field) -> FieldBook {
   grown = start.standing() + sown * start.plot.yield_per_kg
   book_for(start, sown, grown - loss.to_weeds - loss.to_weather - end.standing())
+}
+
+// Each field's book for the week, worked out from what the caller can see. There are none unless
+// the outcome has a field and a loss for each field that the household began with.
+pub spec fn field_books(start: Household, week: Week, outcome: Outcome) -> [FieldBook] {
+  fields = outcome.household.fields
+  losses = outcome.report.crop_losses
+  if fields.size != start.fields.size or losses.size != fields.size { return [] }
+
+  range_list(0, fields.size).map(
+    at => closing_book(
+      start.fields[at],
+      sown_in(at, week.choices, outcome.done),
+      losses[at],
+      fields[at],
+    )
+  )
 }
 
 // What has been done to a field since the start of the week, before its crop grows.
@@ -88,4 +107,24 @@ pub proof fn all_reaped(start: [Field], now: [Field]) {
   claim if now.size == start.size and now.all(field => field.ripe() == 0) {
     books_since(start, now).sum(book => book.reaped) == start.sum(field => field.ripe())
   }
+}
+
+// The books of the `worked` fields still stand once their crops have grown.
+pub proof fn growth_keeps_books(start: Household, week: Week, worked: [Field], outcome: Outcome) {
+  spec fields = outcome.household.fields
+  spec losses = outcome.report.crop_losses
+  spec books = field_books(start, week, outcome)
+
+  require fields_balance(start.fields, worked, outcome.report)
+  require fields.size == worked.size and losses.size == worked.size
+  require every at, field in worked {
+    field.sown() == start.fields[at].sown() + sown_in(at, week.choices, outcome.done)
+  }
+
+  require every at, field in fields { field.has_grown_from(worked[at], losses[at]) }
+
+  claim books.size == start.fields.size and add_up_to(books, outcome.report)
+  claim every at, field in start.fields { 0 <= books[at].reaped <= field.ripe() }
+
+  prove books == books_since(start.fields, worked)
 }

@@ -1,8 +1,9 @@
 // Finds what earlier choices and dues have cost, by replaying the same weeks without them.
 
-import ../harvest { Outcome, Problem, advance }
+import ../harvest { Outcome, advance }
 import ./dues { Due }
 import ./household { Household }
+import ./refusals { Problem }
 import ./report { Report }
 import ./units { whole }
 import ./week { Choice, Market, Week }
