@@ -15,6 +15,7 @@ import ./claims/fallbacks_left { means_left }
 import ./claims/field_books { add_up_to, all_reaped, field_books, growth_keeps_books }
 import ./claims/leftover_cash { is_only_leftover }
 import ./claims/playable { is_playable }
+import ./claims/weakness { exact_toll, takes_its_toll_over_a_game, weakness_after, work_lost }
 import ./farm/bills { BillStep, ForcedSale, settle_bills }
 import ./farm/choices { carry_out_choices }
 import ./farm/fieldwork { harvest_fields, weed_fields }
@@ -309,4 +310,21 @@ export fn advance(household: Household, week: Week) -> Outcome fails Problem {
 
   proof growth_keeps_books(household, week, worked, outcome)
   outcome
+}
+
+// Plays the weeks in order, each from the household that the last one left.
+pub fn play(take home: Household, weeks: [Week]) -> List<Outcome> {
+  claim if succeeds { takes_its_toll_over_a_game(old home, weeks, result) }
+
+  var outcomes = List<Outcome>()
+  for at, week in weeks {
+    invariant outcomes.size == at and home.weakness == weakness_after(old home, outcomes)
+    invariant exact_toll(old home, weeks, outcomes) == work_lost(outcomes) + home.part_day_lost
+
+    outcome = advance(home, week)
+    home = outcome.household
+    outcomes.push(outcome)
+  }
+
+  outcomes
 }

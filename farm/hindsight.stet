@@ -1,11 +1,10 @@
 // Finds what earlier choices and dues have cost, by replaying the same weeks without them.
 
-import ../harvest { Outcome, advance }
+import ../harvest { Outcome, play }
 import ./dues { Due }
 import ./household { Household }
 import ./refusals { Problem }
 import ./report { Report }
-import ./units { whole }
 import ./week { Choice, Market, Week }
 
 // The difference that playing one way made. Each figure is a total so far, less the same total for
@@ -106,41 +105,6 @@ fn Game.effect_of(self, week: Size, cause: Cause) -> Effect {
   home = if week == 0 { @start } else { @outcomes[week - 1].household }
   effects = running_effects(@weeks[week..], @outcomes[week..], play(home, without))
   effects[effects.size - 1]
-}
-
-fn play(take home: Household, weeks: [Week]) -> List<Outcome> {
-  // **Weakness.** Over any number of weeks, it takes its toll, or less by only part of a day.
-  claim if succeeds {
-    result.size == weeks.size
-      and 0 <= exact_toll(old home, weeks, result) - work_lost(result) < whole
-  }
-
-  var outcomes = List<Outcome>()
-  for at, week in weeks {
-    invariant outcomes.size == at and home.weakness == weakness_after(old home, outcomes)
-    invariant exact_toll(old home, weeks, outcomes) == work_lost(outcomes) + home.part_day_lost
-
-    outcome = advance(home, week)
-    home = outcome.household
-    outcomes.push(outcome)
-  }
-
-  outcomes
-}
-
-// The weeks' shares of their workdays, and the part that `start` carried, in shares of a day.
-spec fn exact_toll(start: Household, weeks: [Week], outcomes: [Outcome]) -> Int {
-  week = weeks.get(outcomes.size - 1) else return start.part_day_lost
-  earlier = outcomes[..outcomes.size - 1]
-  exact_toll(start, weeks, earlier) + week.family.workdays * weakness_after(start, earlier)
-}
-
-spec fn weakness_after(start: Household, outcomes: [Outcome]) -> Int {
-  if outcomes.last() is some(outcome) { outcome.household.weakness } else { start.weakness }
-}
-
-spec fn work_lost(outcomes: [Outcome]) -> Int {
-  outcomes.sum(outcome => outcome.report.days.too_weak) * whole
 }
 
 fn running_effects(weeks: [Week], played: [Outcome], other: [Outcome]) -> List<Effect> {
