@@ -1,45 +1,25 @@
 // Bills with a deadline. The tests whose titles have a number are the ticket's cases.
 
-import ../harvest { Outcome, advance }
+import ../harvest { Outcome, advance, play }
 import ../farm/bills { BillStep, ForcedSale }
 import ../farm/dues { Due, DueLine, OpenDue }
 import ../farm/hindsight { DueCost, Effect, compare, due_costs, later_costs }
 import ../farm/household { BillFallback, Household }
 import ../farm/report { CashBook }
 import ../farm/units { Money }
-import ../farm/week { Choice, Family, Prices, Week }
-import ./village { herd_of, home_with, week_with }
+import ../farm/week { Week }
+import ./village { herd_of, home_with, simple_week, with_grain_at }
 
 // It has 80 kg of spare grain.
 fn family_with(cash: Money, bill_fallbacks: [BillFallback] = []) -> Household {
   Household { ..home_with(100, 20, cash), bill_fallbacks }
 }
 
-// Nobody eats, a day's work earns 100, and a goat of 20 kg fetches 2,500.
-fn week_of(dues: [Due], choices: [Choice] = []) -> Week {
-  var week = Week { ..week_with(choices), family: Family { food: 0, workdays: 12 }, dues }
-  week.market.grain = Prices { buy: 20, sell: 20 }
-  week.market.goats.sell = 125
-  week.market.daily_wage = 100
-  week.market.work_on_offer = 12
-  week
-}
-
-fn play(take home: Household, weeks: [Week]) -> List<Outcome> {
-  var outcomes = List<Outcome>()
-  for week in weeks {
-    outcome = advance(home, week)
-    home = outcome.household
-    outcomes.push(outcome)
-  }
-
-  outcomes
-}
-
 const fees = Due { label: 1, amount: 1000, late_fee: 50 }
 
 test "a due grows by its fee in each week after its deadline's" {
-  weeks = [week_of([Due { ..fees, weeks_to_deadline: 1 }])] + List.filled(3, week_of([]))
+  weeks =
+    [simple_week(dues: [Due { ..fees, weeks_to_deadline: 1 }])] + List.filled(3, simple_week())
   outcomes = play(family_with(0), weeks)
   expect outcomes.map(outcome => Int(outcome.report.dues[0].fee)) == [0, 0, 50, 50]
   expect outcomes[3].household.dues
@@ -49,7 +29,7 @@ test "a due grows by its fee in each week after its deadline's" {
 test "dues are listed in order of arrival, and one that owes nothing gets no fee and is dropped" {
   late = OpenDue { label: 7, owed: 1, weeks_to_deadline: -1, late_fee: 50 }
   home = Household { ..family_with(0), dues: [late, OpenDue { ..late, owed: 0 }] }
-  outcome = advance(home, week_of([Due { label: -2, amount: 0 }, fees]))
+  outcome = advance(home, simple_week(dues: [Due { label: -2, amount: 0 }, fees]))
   expect outcome.report.dues == [
     DueLine { label: 7, fee: 50, paid: 0, left: 51 },
     DueLine { label: 7, fee: 0, paid: 0, left: 0 },
@@ -64,7 +44,7 @@ fn paid(outcome: Outcome) -> List<Int> { outcome.report.dues.map(line => Int(lin
 fn owing(outcome: Outcome) -> Int { outcome.household.dues.sum(due => due.owed) }
 
 test "1: nothing is sold or paid for a due until its deadline" {
-  weeks = [week_of([Due { ..fees, weeks_to_deadline: 2 }]), week_of([]), week_of([])]
+  weeks = [simple_week(dues: [Due { ..fees, weeks_to_deadline: 2 }]), simple_week(), simple_week()]
   outcomes = play(family_with(300, [:sell_grain]), weeks)
   expect outcomes[..2].all(outcome => outcome.report.cash == CashBook {})
 
@@ -75,20 +55,20 @@ test "1: nothing is sold or paid for a due until its deadline" {
 }
 
 test "2: a due takes the cash in hand, and the rest of it grows" {
-  outcomes = play(family_with(300), [week_of([fees]), week_of([]), week_of([])])
+  outcomes = play(family_with(300), [simple_week(dues: [fees]), simple_week(), simple_week()])
   expect outcomes[0].report.cash == CashBook { dues_paid: 300 }
   expect outcomes.map(outcome => owing(outcome)) == [700, 750, 800]
   expect outcomes.all(outcome => outcome.report.grain.sold == 0)
 }
 
 test "4: cash goes to pressing dues, then by deadline, and last to the plain bill" {
-  first = week_of([
+  first = simple_week(dues: [
     Due { label: 1, amount: 300, weeks_to_deadline: 1 },
     Due { label: 2, amount: 300 },
     Due { label: 3, amount: 300, weeks_to_deadline: 1, patience: 0 },
   ])
 
-  second = Week { ..week_of([], [:work_for_wages(7)]), bill: 100 }
+  second = Week { ..simple_week([:work_for_wages(7)]), bill: 100 }
   outcome = play(family_with(0), [first, second])[1]
   expect outcome.report.dues.map(line => line.label) == [1, 2, 3]
   expect paid(outcome) == [100, 300, 300] and outcome.household.unpaid_bills == 100
@@ -97,18 +77,18 @@ test "4: cash goes to pressing dues, then by deadline, and last to the plain bil
 
 test "of dues with the same deadline, the first to arrive is paid first" {
   home = Household { ..family_with(1500), dues: [OpenDue { label: 9, owed: 100 }] }
-  outcome = advance(home, week_of([Due { ..fees, label: 5 }, fees, fees]))
+  outcome = advance(home, simple_week(dues: [Due { ..fees, label: 5 }, fees, fees]))
   expect paid(outcome) == [100, 1000, 400, 0]
 }
 
 test "a fallback raises money for the dues and the plain bill together" {
-  week = Week { ..week_of([Due { label: 1, amount: 30 }]), bill: 10 }
+  week = Week { ..simple_week(dues: [Due { label: 1, amount: 30 }]), bill: 10 }
   expect advance(family_with(0, [:sell_grain]), week).report.cash
     == CashBook { grain_sales: 40, dues_paid: 30, bills_paid: 10 }
 }
 
 test "6: a creditor takes all the spare grain, and leaves the seed" {
-  weeks = [week_of([Due { ..fees, amount: 2000, patience: 0 }]), week_of([])]
+  weeks = [simple_week(dues: [Due { ..fees, amount: 2000, patience: 0 }]), simple_week()]
   outcomes = play(family_with(0), weeks)
   expect outcomes.map(outcome => outcome.forced_sale) == [ForcedSale { grain: 80 }, ForcedSale {}]
   expect outcomes.map(outcome => owing(outcome)) == [400, 450]
@@ -117,14 +97,18 @@ test "6: a creditor takes all the spare grain, and leaves the seed" {
 }
 
 test "a creditor waits until patience runs out, and then sells only for the pressing due" {
-  first = Week { ..week_of([fees, Due { ..fees, weeks_to_deadline: 1, patience: 1 }]), bill: 500 }
-  outcomes = play(family_with(0), [first, week_of([]), week_of([])])
+  first = Week {
+    ..simple_week(dues: [fees, Due { ..fees, weeks_to_deadline: 1, patience: 1 }]),
+    bill: 500,
+  }
+
+  outcomes = play(family_with(0), [first, simple_week(), simple_week()])
   expect outcomes.map(outcome => Int(outcome.forced_sale.grain)) == [0, 0, 53]
   expect paid(outcomes[2]) == [10, 1050] and outcomes[2].bill_steps.is_empty()
 }
 
 test "the ranked fallbacks come before a forced sale, and what they raise goes to the pressing due" {
-  week = week_of([fees, Due { label: 2, amount: each(1200, 1300), patience: 0 }])
+  week = simple_week(dues: [fees, Due { label: 2, amount: each(1200, 1300), patience: 0 }])
   outcome = advance(family_with(0, [:work_for_wages]), week)
   expect outcome.bill_steps == [BillStep { fallback: :work_for_wages, raised: 1200 }]
   expect outcome.forced_sale == ForcedSale { grain: (week.dues[1].amount - 1200) / 20 }
@@ -133,8 +117,7 @@ test "the ranked fallbacks come before a forced sale, and what they raise goes t
 
 test "a creditor leaves the week's meals, and takes the fewest goats" {
   home = Household { ..family_with(0), herd: herd_of([8000, 20_000, 8000]) }
-  var week = week_of([Due { label: 1, amount: 3000, patience: 0 }])
-  week.family.food = 30
+  week = simple_week(food: 30, dues: [Due { label: 1, amount: 3000, patience: 0 }])
   outcome = advance(home, week)
   expect outcome.report.grain.eaten == 30
   expect outcome.forced_sale == ForcedSale { grain: 50, goats: 1 }
@@ -142,10 +125,9 @@ test "a creditor leaves the week's meals, and takes the fewest goats" {
 }
 
 fn week_paying_early() -> Week {
-  week_of(
-    [Due { label: 1, amount: 1000, weeks_to_deadline: 5 }],
-    [:pay_dues(1, 400), :pay_dues(9, 400), :put_off_dues(1), :pay_dues(1, 5000)],
-  )
+  simple_week([:pay_dues(1, 400), :pay_dues(9, 400), :put_off_dues(1), :pay_dues(1, 5000)], dues: [
+    Due { label: 1, amount: 1000, weeks_to_deadline: 5 },
+  ])
 }
 
 test "3: the player can pay a due before its deadline" {
@@ -156,7 +138,7 @@ test "3: the player can pay a due before its deadline" {
 
 test "5: a due can be put off until it's pressing" {
   home = Household { ..family_with(300), herd: herd_of([20_000, 20_000]) }
-  first = week_of([Due { ..fees, amount: 2000, patience: 1 }], [:put_off_dues(1)])
+  first = simple_week([:put_off_dues(1)], dues: [Due { ..fees, amount: 2000, patience: 1 }])
   outcomes = play(home, [first, Week { ..first, dues: [], bill: 100 }])
   expect outcomes[0].done == [1] and outcomes[0].household.cash == 300
 
@@ -172,45 +154,40 @@ test "5: a due can be put off until it's pressing" {
 const terms: List<Due> = [Due { ..fees, weeks_to_deadline: 1 }, fees, Due { ..fees, patience: 0 }]
 
 test "a chosen payment goes in the same order as any other, and stops when the cash does" {
-  outcome = advance(family_with(2300), week_of(terms, [:put_off_dues(1), :pay_dues(1, 9000)]))
+  outcome =
+    advance(family_with(2300), simple_week([:put_off_dues(1), :pay_dues(1, 9000)], dues: terms))
   expect outcome.done == [1, 2300] and paid(outcome) == [300, 1000, 1000]
 }
 
 test "putting off a label leaves its pressing dues, other labels and the plain bill to be paid" {
-  week = week_of(terms + [Due { ..fees, label: 2 }], [:put_off_dues(1), :put_off_dues(1)])
+  week = simple_week([:put_off_dues(1), :put_off_dues(1)], dues: terms + [Due { ..fees, label: 2 }])
   outcome = advance(family_with(2000, [:sell_grain]), Week { ..week, bill: 100 })
   expect outcome.done == [1, 0] and paid(outcome) == [0, 0, 1000, 1000]
   expect outcome.report.cash == CashBook { grain_sales: 100, dues_paid: 2000, bills_paid: 100 }
 }
 
 test "a due that has just been paid off can't be put off" {
-  week = week_of([fees], [:pay_dues(1, 1000), :put_off_dues(1)])
+  week = simple_week([:pay_dues(1, 1000), :put_off_dues(1)], dues: [fees])
   expect advance(family_with(1000), week).done == [1000, 0]
 }
 
 test "a chosen payment comes before the meals, and takes savings before the week's wages" {
   home = Household { ..home_with(20, 20, 500), food_fallbacks: [:work_for_wages, :eat_seed] }
-  var week = week_of([Due { label: 1, amount: 2000 }], [:work_for_wages(12), :pay_dues(1, 1400)])
-  week.family.food = 20
-  outcome = advance(home, week)
+  due = Due { label: 1, amount: 2000 }
+  week = simple_week([:work_for_wages(12), :pay_dues(1, 1400)], food: 20, dues: [due])
+  outcome = advance(home, with_grain_at(week, buy: 20, sell: 20))
   expect outcome.report.grain.bought == 15 and outcome.report.seed_eaten == 5
-}
-
-fn dear_week() -> Week {
-  var week = week_of([])
-  week.market.grain = Prices { buy: 50, sell: 50 }
-  week
 }
 
 test "2: a due costs its amount and its fees, paid or not" {
   effect = Effect { cost: 1100, late_fees: 100 }
-  expect due_costs(family_with(300), [week_of([fees]), week_of([]), week_of([])])
+  expect due_costs(family_with(300), [simple_week(dues: [fees]), simple_week(), simple_week()])
     == [DueCost { week: 0, position: 0, due: fees, effect }]
 }
 
 test "a due counts against wealth before its deadline" {
-  week = week_of([Due { ..fees, weeks_to_deadline: 9 }])
-  expect compare(family_with(0), [week], [week_of([])]) == [Effect { cost: 1000 }]
+  week = simple_week(dues: [Due { ..fees, weeks_to_deadline: 9 }])
+  expect compare(family_with(0), [week], [simple_week()]) == [Effect { cost: 1000 }]
 }
 
 test "3: paying early with idle cash costs nothing" {
@@ -219,7 +196,10 @@ test "3: paying early with idle cash costs nothing" {
 }
 
 test "7: putting off a due until grain is dear is worth its fee" {
-  weeks = [week_of([fees], [:put_off_dues(1)]), dear_week()]
+  weeks = [
+    simple_week([:put_off_dues(1)], dues: [fees]),
+    with_grain_at(simple_week(), buy: 50, sell: 50),
+  ]
   start = family_with(0, [:sell_grain])
   second = play(start, weeks)[1]
   expect second.report.grain.sold == 21 and paid(second) == [1050]
@@ -234,8 +214,8 @@ test "8: a due is blamed for the grain that was sold for it, and bought back dea
     bill_fallbacks: [:sell_grain],
   }
 
-  var weeks = [week_of([Due { label: 1, amount: 400 }]), dear_week()]
-  weeks[1].family.food = 20
+  dear = with_grain_at(simple_week(food: 20), buy: 50, sell: 50)
+  weeks = [simple_week(dues: [Due { label: 1, amount: 400 }]), dear]
   expect due_costs(start, weeks)[0].effect == Effect {
     grain_sold: 20,
     earned_from_grain: 400,

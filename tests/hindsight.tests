@@ -4,13 +4,11 @@ import ../farm/field { Crop, Field }
 import ../farm/hindsight { DueCost, Effect, LaterCost, compare, due_costs, later_costs }
 import ../farm/household { BillFallback, FoodFallback, Household }
 import ../farm/week { Choice, Family, Prices, Season, Week }
-import ./village { dependent_home, herd_of, home_with, millet, week_with, week_with_kin }
-
-fn dear_week() -> Week {
-  var week = week_with([])
-  week.market.grain = Prices { buy: 50, sell: 45 }
-  week
+import ./village {
+  dependent_home, herd_of, home_with, millet, week_with, week_with_kin, with_grain_at,
 }
+
+fn dear_week() -> Week { with_grain_at(week_with([]), buy: 50, sell: 45) }
 
 test "grain that's sold cheap is bought back dear" {
   start = Household { ..home_with(60, cash: 2000), food_fallbacks: [:spend_cash] }

@@ -3,7 +3,7 @@ import ../farm/field { Crop, Field }
 import ../farm/household { FoodFallback, Household }
 import ../farm/report { DayBook, Hunger }
 import ../farm/week { Family, Week }
-import ./village { herd_of, home_with, millet, week_with }
+import ./village { food_found, herd_of, home_with, millet, week_with }
 
 // It has 2 kg of spare grain for 20 kg of meals.
 fn poor_home(food_fallbacks: [FoodFallback]) -> Household {
@@ -19,12 +19,8 @@ fn lean_week() -> Week {
   week
 }
 
-fn steps(home: Household, week: Week) -> List<(FoodFallback, Int)> {
-  advance(home, week).food_steps.map(step => (step.fallback, Int(step.covered)))
-}
-
 test "seed that's ranked last is eaten after everything else" {
-  expect steps(poor_home(FoodFallback.all), lean_week()) == [
+  expect food_found(advance(poor_home(FoodFallback.all), lean_week())) == [
     (:spend_cash, 3),
     (:work_for_wages, 5),
     (:sell_goats, 2),
@@ -37,7 +33,7 @@ test "seed that's ranked last is eaten after everything else" {
 
 test "seed that's ranked first spares everything else" {
   week = Week { ..lean_week(), choices: [:rank_food_fallbacks(FoodFallback.all.reversed())] }
-  expect steps(poor_home(FoodFallback.all), week) == [(:eat_seed, 18)]
+  expect food_found(advance(poor_home(FoodFallback.all), week)) == [(:eat_seed, 18)]
 }
 
 test "the week's last ranking is the one in force, and it's kept" {
@@ -47,7 +43,7 @@ test "the week's last ranking is the one in force, and it's kept" {
   }
 
   home = poor_home(FoodFallback.all)
-  expect steps(home, week) == [(:ask_kin, 2), (:eat_less, 3)]
+  expect food_found(advance(home, week)) == [(:ask_kin, 2), (:eat_less, 3)]
   expect advance(home, week).household.food_fallbacks == [:ask_kin, :eat_less]
 }
 
@@ -59,7 +55,7 @@ test "an empty ranking replaces the old one" {
 test "a reserve that's set in a lean week is eaten last, and only as far as it's needed" {
   home = Household { ..home_with(30), food_fallbacks: [:ask_kin, :eat_seed] }
   week = Week { ..lean_week(), choices: [:reserve_seed(25), :sell_grain(99)] }
-  expect steps(home, week) == [(:ask_kin, 2), (:eat_seed, 18)]
+  expect food_found(advance(home, week)) == [(:ask_kin, 2), (:eat_seed, 18)]
   expect advance(home, week).household.store.seed == 7
 
   kept = advance(Household { ..home, food_fallbacks: [:ask_kin] }, week)
@@ -68,7 +64,7 @@ test "a reserve that's set in a lean week is eaten last, and only as far as it's
 
 test "a fallback that's ranked twice gives no more" {
   home = poor_home([:ask_kin, :eat_less, :ask_kin, :eat_less])
-  expect steps(home, lean_week()) == [(:ask_kin, 2), (:eat_less, 3)]
+  expect food_found(advance(home, lean_week())) == [(:ask_kin, 2), (:eat_less, 3)]
 }
 
 test "a fallback that's ranked ahead of the cash leaves the cash alone" {
@@ -93,7 +89,7 @@ test "a fallback that raised too little for a kilogram is still reported" {
   week.market.grain.buy = 150
   home = poor_home([fallback, :ask_kin])
   expect advance(home, week).household.cash > home.cash
-  expect steps(home, week) == [(fallback, 0), (:ask_kin, 2)]
+  expect food_found(advance(home, week)) == [(fallback, 0), (:ask_kin, 2)]
 }
 
 test "working for food takes days from the weeding" {

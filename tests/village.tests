@@ -1,10 +1,12 @@
-// The household and the week that the tests start from.
+// The households and weeks that the tests start from, and the helpers that they share.
 
+import ../harvest { Outcome }
+import ../farm/dues { Due }
 import ../farm/field { Plot }
 import ../farm/herd { Breed, Goat, Grams, Herd }
-import ../farm/household { Household }
+import ../farm/household { FoodFallback, Household }
 import ../farm/store { Lot, Store }
-import ../farm/units { Kg, Load, Money }
+import ../farm/units { Kg, Load, Money, Price }
 import ../farm/week { Choice, Family, Market, Prices, Week }
 
 pub const millet = Plot {
@@ -29,6 +31,7 @@ pub fn home_with(grain: Kg, seed: Kg = 0, cash: Money = 0) -> Household {
   Household { store: Store { lots: [Lot { kg: grain }], seed }, herd: herd_of([]), cash }
 }
 
+// Meals take 20 kg, and there's less paid work than the family has days for.
 pub fn week_with(choices: [Choice]) -> Week {
   Week {
     family: Family { food: 20, workdays: 10 },
@@ -44,6 +47,27 @@ pub fn week_with(choices: [Choice]) -> Week {
   }
 }
 
+// A week in round numbers, for following coins and days. Nobody eats unless `food` is given, each
+// of the 12 days can earn 100, and a goat of 20 kg fetches 2,500.
+pub fn simple_week(
+  choices: [Choice] = [],
+  food: Load = 0,
+  dues: [Due] = [],
+  rent: Load = 0,
+) -> Week {
+  var week = Week { ..week_with(choices), family: Family { food, workdays: 12 }, dues, rent }
+  week.market.grain = Prices { buy: 25, sell: 20 }
+  week.market.goats.sell = 125
+  week.market.daily_wage = 100
+  week.market.work_on_offer = 12
+  week
+}
+
+pub fn with_grain_at(take week: Week, buy: Price, sell: Price) -> Week {
+  week.market.grain = Prices { buy, sell }
+  week
+}
+
 // A household whose only fallback is to ask its relatives.
 pub fn dependent_home(grain: Kg = 0, cash: Money = 0) -> Household {
   Household { ..home_with(grain, cash: cash), food_fallbacks: [:ask_kin] }
@@ -51,10 +75,12 @@ pub fn dependent_home(grain: Kg = 0, cash: Money = 0) -> Household {
 
 // A week in which relatives would help, and hunger costs work.
 pub fn week_with_kin(kin_grain: Load, choices: [Choice] = []) -> Week {
-  var week = Week { ..week_with(choices), kin_grain }
-  week.family = Family { food: 20, workdays: 12, hunger_toll: 5000 }
-  week.market.grain.buy = 25
-  week.market.daily_wage = 100
-  week.market.work_on_offer = 12
+  var week = Week { ..simple_week(choices, food: 20), kin_grain }
+  week.family.hunger_toll = 5000
   week
+}
+
+// Each food fallback that was used, and the kilograms that it covered.
+pub fn food_found(outcome: Outcome) -> List<(FoodFallback, Int)> {
+  outcome.food_steps.map(step => (step.fallback, Int(step.covered)))
 }

@@ -1,6 +1,6 @@
 // The workdays that hunger costs, over several weeks.
 
-import ../harvest { advance }
+import ../harvest { advance, play }
 import ../farm/hindsight { Effect, later_costs }
 import ../farm/household { Household }
 import ../farm/units { Share, Workdays }
@@ -10,14 +10,7 @@ import ./village { dependent_home, week_with_kin }
 fn weeks_short_by(kgs: [Int]) -> List<Week> { kgs.map(kg => week_with_kin(20 - kg)) }
 
 fn days_lost(weeks: [Week]) -> List<Int> {
-  var home = dependent_home(), lost = List<Int>()
-  for week in weeks {
-    outcome = advance(home, week)
-    lost.push(outcome.report.days.too_weak)
-    home = outcome.household
-  }
-
-  lost
+  play(dependent_home(), weeks).map(outcome => Int(outcome.report.days.too_weak))
 }
 
 test "a year of mild hunger costs work" {
