@@ -1,4 +1,4 @@
-// Bills with a deadline. The tests whose titles have a number are the ticket's cases.
+// Bills with a deadline.
 
 import ../harvest { Outcome, advance, play }
 import ../farm/bills { BillStep, ForcedSale }
@@ -43,7 +43,7 @@ test "dues are listed in order of arrival, and one that owes nothing gets no fee
 fn paid(outcome: Outcome) -> List<Int> { outcome.report.dues.map(line => Int(line.paid)) }
 fn owing(outcome: Outcome) -> Int { outcome.household.dues.sum(due => due.owed) }
 
-test "1: nothing is sold or paid for a due until its deadline" {
+test "nothing is sold or paid for a due until its deadline" {
   weeks = [simple_week(dues: [Due { ..fees, weeks_to_deadline: 2 }]), simple_week(), simple_week()]
   outcomes = play(family_with(300, [:sell_grain]), weeks)
   expect outcomes[..2].all(outcome => outcome.report.cash == CashBook {})
@@ -54,14 +54,14 @@ test "1: nothing is sold or paid for a due until its deadline" {
   expect third.report.dues == [DueLine { label: 1, fee: 0, paid: 1000, left: 0 }]
 }
 
-test "2: a due takes the cash in hand, and the rest of it grows" {
+test "a due takes the cash in hand, and the rest of it grows" {
   outcomes = play(family_with(300), [simple_week(dues: [fees]), simple_week(), simple_week()])
   expect outcomes[0].report.cash == CashBook { dues_paid: 300 }
   expect outcomes.map(outcome => owing(outcome)) == [700, 750, 800]
   expect outcomes.all(outcome => outcome.report.grain.sold == 0)
 }
 
-test "4: cash goes to pressing dues, then by deadline, and last to the plain bill" {
+test "cash goes to pressing dues, then by deadline, and last to the plain bill" {
   first = simple_week(dues: [
     Due { label: 1, amount: 300, weeks_to_deadline: 1 },
     Due { label: 2, amount: 300 },
@@ -87,7 +87,7 @@ test "a fallback raises money for the dues and the plain bill together" {
     == CashBook { grain_sales: 40, dues_paid: 30, bills_paid: 10 }
 }
 
-test "6: a creditor takes all the spare grain, and leaves the seed" {
+test "a creditor takes all the spare grain, and leaves the seed" {
   weeks = [simple_week(dues: [Due { ..fees, amount: 2000, patience: 0 }]), simple_week()]
   outcomes = play(family_with(0), weeks)
   expect outcomes.map(outcome => outcome.forced_sale) == [ForcedSale { grain: 80 }, ForcedSale {}]
@@ -130,13 +130,13 @@ fn week_paying_early() -> Week {
   ])
 }
 
-test "3: the player can pay a due before its deadline" {
+test "the player can pay a due before its deadline" {
   outcome = advance(family_with(1500), week_paying_early())
   expect outcome.done == [400, 0, 0, 600] and outcome.report.cash == CashBook { dues_paid: 1000 }
   expect outcome.household.cash == 500 and outcome.household.dues.is_empty()
 }
 
-test "5: a due can be put off until it's pressing" {
+test "a due can be put off until it's pressing" {
   home = Household { ..family_with(300), herd: herd_of([20_000, 20_000]) }
   first = simple_week([:put_off_dues(1)], dues: [Due { ..fees, amount: 2000, patience: 1 }])
   outcomes = play(home, [first, Week { ..first, dues: [], bill: 100 }])
@@ -150,7 +150,7 @@ test "5: a due can be put off until it's pressing" {
   expect second.household.cash == 2250
 }
 
-// One isn't due yet, one is, and one is pressing.
+// One is before its deadline, one is at it, and one is pressing.
 const terms: List<Due> = [Due { ..fees, weeks_to_deadline: 1 }, fees, Due { ..fees, patience: 0 }]
 
 test "a chosen payment goes in the same order as any other, and stops when the cash does" {
@@ -179,7 +179,7 @@ test "a chosen payment comes before the meals, and takes savings before the week
   expect outcome.report.grain.bought == 15 and outcome.report.seed_eaten == 5
 }
 
-test "2: a due costs its amount and its fees, paid or not" {
+test "a due costs its amount and its fees, paid or not" {
   effect = Effect { cost: 1100, late_fees: 100 }
   expect due_costs(family_with(300), [simple_week(dues: [fees]), simple_week(), simple_week()])
     == [DueCost { week: 0, position: 0, due: fees, effect }]
@@ -190,12 +190,12 @@ test "a due counts against wealth before its deadline" {
   expect compare(family_with(0), [week], [simple_week()]) == [Effect { cost: 1000 }]
 }
 
-test "3: paying early with idle cash costs nothing" {
+test "paying early with idle cash costs nothing" {
   costs = later_costs(family_with(1500), [week_paying_early()])
   expect costs.map(later => later.effect) == List.filled(4, Effect {})
 }
 
-test "7: putting off a due until grain is dear is worth its fee" {
+test "putting off a due until grain is dear is worth its fee" {
   weeks = [
     simple_week([:put_off_dues(1)], dues: [fees]),
     with_grain_at(simple_week(), buy: 50, sell: 50),
@@ -207,7 +207,7 @@ test "7: putting off a due until grain is dear is worth its fee" {
     == Effect { cost: -1450, late_fees: 50, grain_sold: -29, earned_from_grain: 50 }
 }
 
-test "8: a due is blamed for the grain that was sold for it, and bought back dear" {
+test "a due is blamed for the grain that was sold for it, and bought back dear" {
   start = Household {
     ..home_with(40, 20),
     food_fallbacks: [:work_for_wages],

@@ -2,7 +2,7 @@ import ../harvest { advance }
 import ../farm/field { Crop, Field }
 import ../farm/household { FoodFallback, Household }
 import ../farm/report { DayBook, Hunger }
-import ../farm/week { Family, Week }
+import ../farm/week { Week }
 import ./village { food_found, herd_of, home_with, millet, week_with }
 
 // It has 2 kg of spare grain for 20 kg of meals.
@@ -104,20 +104,8 @@ test "meals come before bills" {
   expect outcome.report.grain.bought == 3 and outcome.household.unpaid_bills == 90
 }
 
-test "seed that isn't ranked is kept, and the hunger costs the next week's work" {
+test "seed that isn't ranked is kept, even though the family goes hungry" {
   hungry = advance(poor_home([:eat_less]), lean_week())
   expect hungry.report.hunger == Hunger { cut: 3, unmet: 15 }
-  expect hungry.household.store.seed == 40 and hungry.household.weakness == 4500
-
-  fed = advance(hungry.household, week_with([:reserve_seed(0), :work_for_wages(8)]))
-  expect fed.report.days == DayBook { too_weak: 4, wages: 6, idle: 0 }
-  expect fed.household.weakness == 0
-}
-
-test "weakness, and the days that it takes, are rounded down" {
-  var week = week_with([])
-  week.family = Family { food: 3, workdays: 10, hunger_toll: 10_000 }
-  hungry = advance(home_with(1), week).household
-  expect hungry.weakness == 6666
-  expect advance(hungry, week).report.days.too_weak == 6
+  expect hungry.household.store.seed == 40
 }

@@ -1,5 +1,5 @@
-// Rent in grain. The tests whose titles have a number are the ticket's cases. The eighth is in
-// hosts/rust/tests/calls.rs, since only a caller in Rust can give a rent that's out of range.
+// Rent in grain. A rent that's out of range is tested in hosts/rust/tests/calls.rs, since only a
+// caller in Rust can give one.
 
 import ../harvest { advance }
 import ../farm/bills { BillStep, ForcedSale }
@@ -12,7 +12,7 @@ import ../farm/store { Lot }
 import ../farm/week { Week }
 import ./village { herd_of, home_with, millet, simple_week, with_grain_at }
 
-test "1: rent is handed over from the store, and costs what that grain is worth" {
+test "rent is handed over from the store, and costs what that grain is worth" {
   week = simple_week(food: 20, rent: 30)
   outcome = advance(home_with(100), week)
   expect outcome.report.grain == GrainBook { eaten: 20, given: 30 }
@@ -21,7 +21,7 @@ test "1: rent is handed over from the store, and costs what that grain is worth"
   expect compare(home_with(100), [week], [simple_week(food: 20)]) == [Effect { cost: 600 }]
 }
 
-test "2: meals come first, and the rest of the rent waits as a bill at that week's price" {
+test "meals come first, and the rest of the rent waits as a bill at that week's price" {
   first = advance(home_with(100), simple_week(food: 20, rent: 90))
   expect first.report.grain == GrainBook { eaten: 20, given: 80 }
   expect first.report.rent == RentBook { handed_over: 80, charged: 250 }
@@ -31,7 +31,7 @@ test "2: meals come first, and the rest of the rent waits as a bill at that week
   expect second.report.rent == RentBook {} and second.household.unpaid_bills == 250
 }
 
-test "3: rent takes the oldest grain, and is booked with what the player gave" {
+test "rent takes the oldest grain, and is booked with what the player gave" {
   var home = home_with(0)
   older = Lot { kg: 40, weeks_old: 10 }
   newer = Lot { kg: 60, weeks_old: 2 }
@@ -44,7 +44,7 @@ test "3: rent takes the oldest grain, and is booked with what the player gave" {
   expect outcome.household.store.lots == [Lot { kg: 40, weeks_old: 3 }]
 }
 
-test "4: rent can be paid from the week's harvest" {
+test "rent can be paid from the week's harvest" {
   home = Household { ..home_with(0), fields: [Field { plot: millet, stage: :ripe(200) }] }
   outcome = advance(home, simple_week(rent: 120))
   expect outcome.report.days.harvesting == 4
@@ -52,7 +52,7 @@ test "4: rent can be paid from the week's harvest" {
   expect outcome.household.store.total() == 80
 }
 
-test "5: rent is handed over before grain is sold for a due" {
+test "rent is handed over before grain is sold for a due" {
   home = Household { ..home_with(100), bill_fallbacks: [:sell_grain, :work_for_wages] }
   outcome = advance(home, simple_week(dues: [Due { label: 1, amount: 1000 }], rent: 70))
   expect outcome.report.rent == RentBook { handed_over: 70 }
@@ -65,14 +65,14 @@ test "5: rent is handed over before grain is sold for a due" {
   expect outcome.report.dues == [DueLine { label: 1, fee: 0, paid: 1000, left: 0 }]
 }
 
-test "6: the charge is raised and paid with the plain bills, in the same week" {
+test "the charge is raised and paid with the plain bills, in the same week" {
   home = Household { ..home_with(0, cash: 300), bill_fallbacks: [:work_for_wages] }
   report = advance(home, simple_week(rent: 20)).report
   expect report.grain == GrainBook {} and report.rent == RentBook { charged: 500 }
   expect report.days.wages == 2 and report.cash == CashBook { wages: 200, bills_paid: 500 }
 }
 
-test "7: grain that's sold cheap is charged for dear when the rent comes" {
+test "grain that's sold cheap is charged for dear when the rent comes" {
   dear = with_grain_at(simple_week(rent: 60), buy: 50, sell: 40)
   weeks = [simple_week([:sell_grain(100)]), dear]
   second = advance(advance(home_with(100), weeks[0]).household, weeks[1])

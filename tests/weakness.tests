@@ -1,11 +1,33 @@
-// The workdays that hunger costs, over several weeks.
+// The workdays that hunger costs.
 
 import ../harvest { advance, play }
 import ../farm/hindsight { Effect, later_costs }
 import ../farm/household { Household }
+import ../farm/report { DayBook, Hunger }
 import ../farm/units { Share, Workdays }
 import ../farm/week { Family, Week }
-import ./village { dependent_home, week_with_kin }
+import ./village { dependent_home, home_with, week_with, week_with_kin }
+
+test "meals that are cut or unmet cost the next week's work" {
+  var week = week_with([])
+  week.family = Family { food: 20, workdays: 10, can_cut: 3, hunger_toll: 5000 }
+  hungry = advance(Household { ..home_with(42, seed: 40), food_fallbacks: [:eat_less] }, week)
+  expect hungry.report.hunger == Hunger { cut: 3, unmet: 15 } and hungry.household.weakness == 4500
+
+  fed = advance(hungry.household, week_with([:reserve_seed(0), :work_for_wages(8)]))
+  expect fed.report.days == DayBook { too_weak: 4, wages: 6, idle: 0 }
+  expect fed.household.weakness == 0
+}
+
+test "weakness is rounded down, and takes whole days now and carries the rest" {
+  var week = week_with([])
+  week.family = Family { food: 3, workdays: 10, hunger_toll: 10_000 }
+  hungry = advance(home_with(1), week).household
+  expect hungry.weakness == 6666
+
+  next = advance(hungry, week)
+  expect next.report.days.too_weak == 6 and next.household.part_day_lost == 6660
+}
 
 fn weeks_short_by(kgs: [Int]) -> List<Week> { kgs.map(kg => week_with_kin(20 - kg)) }
 
