@@ -2,12 +2,12 @@
 
 import ../harvest { Outcome }
 import ../farm/dues { Due }
-import ../farm/field { Plot }
+import ../farm/field { Field, Plot }
 import ../farm/herd { Breed, Goat, Grams, Herd }
-import ../farm/household { FoodFallback, Household }
+import ../farm/household { BillFallback, FoodFallback, Household }
 import ../farm/store { Lot, Store }
 import ../farm/units { Kg, Load, Money, Price }
-import ../farm/week { Choice, Family, Market, Prices, Week }
+import ../farm/week { Choice, Family, Market, Prices, Season, Week }
 
 pub const millet = Plot {
   seed: 20,
@@ -78,6 +78,42 @@ pub fn week_with_kin(kin_grain: Load, choices: [Choice] = []) -> Week {
   var week = Week { ..simple_week(choices, food: 20), kin_grain }
   week.family.hunger_toll = 5000
   week
+}
+
+pub fn week_with_credit(choices: [Choice]) -> Week {
+  var week = week_with(choices)
+  week.market.credit_limit = 1000
+  week.market.weekly_interest = 200
+  week
+}
+
+// A household with a little of everything, so that any choice could do something.
+pub fn busy_home() -> Household {
+  Household {
+    ..home_with(70, seed: 20, cash: 300),
+    herd: herd_of([20_000, 9000]),
+    fields: [Field { plot: millet }, Field { plot: millet, stage: :ripe(30) }],
+    food_fallbacks: FoodFallback.all,
+    bill_fallbacks: BillFallback.all,
+  }
+}
+
+// A week in which `busy_home` can make any choices that a test draws.
+pub fn busy_week(choices: [Choice]) -> Week {
+  on_two_fields_and_labels = choices.map(choice => match choice {
+    :sow(field, kg) => Choice.sow(field % 2, kg)
+    :weed(field, days) => Choice.weed(field % 2, days)
+    :harvest(field, days) => Choice.harvest(field % 2, days)
+    :pay_dues(label, amount) => Choice.pay_dues(label.floor_mod(2), amount)
+    :put_off_dues(label) => Choice.put_off_dues(label.floor_mod(2))
+    else => choice
+  })
+
+  Week {
+    ..week_with_credit(on_two_fields_and_labels),
+    bill: 90,
+    season: Season { can_sow: true, store_loss: 300 },
+  }
 }
 
 // Each food fallback that was used, and the kilograms that it covered.
