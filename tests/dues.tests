@@ -224,3 +224,15 @@ test "a due is blamed for the grain that was sold for it, and bought back dear" 
     wages: 1000,
   }
 }
+
+test "without one due, a payment goes to another with its label, and carried dues aren't costed" {
+  plain = Due { label: 1, amount: 500, weeks_to_deadline: 1 }
+  dues = [plain, Due { ..plain, late_fee: 50 }]
+  first = Week { ..simple_week([:pay_dues(1, 500)]), dues, bill: 500 }
+  weeks = [first, simple_week(), simple_week()]
+  expect due_costs(home_with(0, cash: 500), weeks).map(cost => cost.effect)
+    == List.filled(2, Effect { cost: 550, late_fees: 50 })
+
+  midway = advance(home_with(0, cash: 500), first).household
+  expect due_costs(midway, weeks[1..]).is_empty()
+}

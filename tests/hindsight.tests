@@ -4,8 +4,8 @@ import ../farm/hindsight { Effect, LaterCost, compare, due_costs, later_costs }
 import ../farm/household { Household }
 import ../farm/week { Choice, Season, Week }
 import ./village {
-  busy_home, busy_week, dependent_home, herd_of, home_with, millet, week_with, week_with_credit,
-  week_with_kin, with_grain_at,
+  busy_home, busy_week, dependent_home, herd_of, home_with, millet, simple_week, week_with,
+  week_with_credit, week_with_kin, with_grain_at,
 }
 
 fn dear_week() -> Week { with_grain_at(week_with([]), buy: 50, sell: 45) }
@@ -27,6 +27,21 @@ test "grain that's sold cheap is bought back dear" {
   by_week = compare(start, weeks, [week_with([]), dear_week(), dear_week()])
   expect by_week.map(so_far => so_far.grain_bought) == [0, 10, 30]
   expect by_week.map(so_far => so_far.cost) == [0, 800, 900]
+}
+
+test "a sale that did nothing hides the cost of an earlier one, but a comparison shows it" {
+  start = Household { ..home_with(20, cash: 1000), food_fallbacks: [:spend_cash] }
+  selling = simple_week([:sell_grain(20)])
+  dear = with_grain_at(simple_week(food: 20), buy: 50, sell: 20)
+  weeks = [selling, selling, dear]
+  expect later_costs(start, weeks).map(later => later.effect) == [Effect {}, Effect {}]
+  expect compare(start, weeks, [simple_week(), simple_week(), dear])[2] == Effect {
+    cost: 600,
+    grain_sold: 20,
+    earned_from_grain: 400,
+    grain_bought: 20,
+    spent_on_grain: 1000,
+  }
 }
 
 test "selling grain that would have spoiled is a gain" {

@@ -1,17 +1,17 @@
 // Whatever the caller's types allow is played or refused, and never overflows.
 
-import ../harvest { advance }
+import ../harvest { advance, play }
 import ../farm/bills { ForcedSale, settle_bills }
 import ../farm/dues { Due, OpenDue }
 import ../farm/field { Crop, Field, Plot }
 import ../farm/herd { Breed, Goat, Herd }
-import ../farm/hindsight { compare }
+import ../farm/hindsight { Effect, compare, later_costs }
 import ../farm/household { BillFallback, FoodFallback, Household }
 import ../farm/store { Lot, Store }
 import ../farm/turn { Turn }
 import ../farm/units { whole }
 import ../farm/week { Family, Market, Prices, Season, Week }
-import ./village { home_with, week_with }
+import ./village { home_with, simple_week, week_with }
 
 const million = 1_000_000
 const billion = 1_000_000_000
@@ -194,4 +194,13 @@ test "the largest household can be valued" {
   kept = Week { ..largest_week(), choices: [] }
   spoiled = Week { ..kept, season: Season { store_loss: whole } }
   expect compare(largest_household(), [spoiled], [kept])[0].cost == billion * billion
+}
+
+test "later costs are refused if a replay would pass a limit" {
+  start = home_with(billion, cash: 25)
+  weeks = [simple_week([:give_grain(1), :buy_grain(1)]), simple_week()]
+  expect play(start, weeks).size == 2
+  expect later_costs(start, weeks) fails :too_large
+  expect later_costs(start, weeks[..1]).map(later => later.effect)
+    == [Effect { cost: 20 }, Effect { cost: 5, grain_bought: 1, spent_on_grain: 25 }]
 }

@@ -3,7 +3,7 @@ import ../farm/field { Crop, Field }
 import ../farm/household { FoodFallback, Household }
 import ../farm/report { DayBook, Hunger }
 import ../farm/week { Week }
-import ./village { food_found, herd_of, home_with, millet, week_with }
+import ./village { food_found, herd_of, home_with, millet, simple_week, week_with }
 
 // It has 2 kg of spare grain for 20 kg of meals.
 fn poor_home(food_fallbacks: [FoodFallback]) -> Household {
@@ -102,6 +102,22 @@ test "working for food takes days from the weeding" {
 test "meals come before bills" {
   outcome = advance(poor_home([:spend_cash]), Week { ..lean_week(), bill: 100 })
   expect outcome.report.grain.bought == 3 and outcome.household.unpaid_bills == 90
+}
+
+test "what's left from a goat that's sold for a bill buys no meals until the next week" {
+  home = Household {
+    ..home_with(0),
+    herd: herd_of([20_000]),
+    food_fallbacks: [:spend_cash],
+    bill_fallbacks: [:sell_goats],
+  }
+
+  first = advance(home, Week { ..simple_week(food: 20), bill: 100 })
+  expect first.report.hunger == Hunger { unmet: 20 }
+  expect first.report.goats.sold == 1 and first.household.cash == 2400
+
+  second = advance(first.household, simple_week(food: 20))
+  expect food_found(second) == [(:spend_cash, 20)] and second.household.cash == 1900
 }
 
 test "seed that isn't ranked is kept, even though the family goes hungry" {

@@ -4,7 +4,7 @@ import ../farm/household { BillFallback, Household }
 import ../farm/report { CashBook }
 import ../farm/units { Sum }
 import ../farm/week { Choice, Week }
-import ./village { herd_of, home_with, week_with }
+import ./village { herd_of, home_with, simple_week, week_with }
 
 fn week_billing(bill: Sum, choices: [Choice]) -> Week {
   var week = Week { ..week_with(choices), bill }
@@ -51,4 +51,13 @@ test "borrowing stops at the lender's limit, and repaying at the debt or the cas
   week = week_billing(0, [:borrow(300), :borrow(300), :repay(999)])
   expect advance(home_with(50, cash: 40), week).done == [300, 200, 500]
   expect advance(Household { ..home_with(50, cash: 40), debt: 600 }, week).done == [0, 0, 40]
+}
+
+test "interest is charged on the debt that the week began with, and rounded up" {
+  var week = simple_week([:repay(1001), :borrow(5000)])
+  week.market.credit_limit = 5000
+  week.market.weekly_interest = 100
+  outcome = advance(Household { ..home_with(0, cash: 1001), debt: 1001 }, week)
+  expect outcome.report.interest == 11
+  expect outcome.household.cash == 4989 and outcome.household.debt == 5000
 }

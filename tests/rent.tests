@@ -92,6 +92,27 @@ test "the landlord leaves the seed, unless the player releases it" {
   expect released.report.rent == RentBook { handed_over: 70 }
 }
 
+test "seed from the week's crop is safe from the landlord only if the player harvests first" {
+  home = Household { ..home_with(0), fields: [Field { plot: millet, stage: :ripe(200) }] }
+  missed = advance(home, simple_week([:reserve_seed(40)], food: 20, rent: 180))
+  expect missed.done == [0] and missed.report.rent == RentBook { handed_over: 180 }
+  expect missed.household.store.total() == 0
+
+  kept = advance(home, simple_week([:harvest(0, 1), :reserve_seed(40)], food: 20, rent: 180))
+  expect kept.done == [1, 40] and kept.report.rent == RentBook { handed_over: 140, charged: 1000 }
+  expect kept.household.store.seed == 40 and kept.household.store.total() == 40
+}
+
+test "a reserve of any size is safe from a landlord and a creditor, until it's released" {
+  pressing = Due { label: 1, amount: 2000, patience: 0 }
+  first = advance(home_with(1000), simple_week([:reserve_seed(1000)], dues: [pressing], rent: 300))
+  expect first.report.grain == GrainBook {} and first.report.rent == RentBook { charged: 7500 }
+
+  second = advance(first.household, simple_week([:reserve_seed(0)]))
+  expect second.forced_sale == ForcedSale { grain: 100 }
+  expect second.household.dues.is_empty() and second.household.unpaid_bills == 7500
+}
+
 test "the player can buy grain for the rent, but no fallback finds any" {
   home = Household { ..home_with(0, cash: 1000), food_fallbacks: FoodFallback.all }
   outcome =

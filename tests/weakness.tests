@@ -6,7 +6,7 @@ import ../farm/household { Household }
 import ../farm/report { DayBook, Hunger }
 import ../farm/units { Share, Workdays }
 import ../farm/week { Family, Week }
-import ./village { dependent_home, home_with, week_with, week_with_kin }
+import ./village { dependent_home, home_with, simple_week, week_with, week_with_kin }
 
 test "meals that are cut or unmet cost the next week's work" {
   var week = week_with([])
@@ -63,6 +63,14 @@ test "later costs count the day that mild hunger takes" {
   // The part travels with the household, so a replay can start in mid-game.
   midway = advance(advance(start, lean).household, lean).household
   expect later_costs(midway, [working])[0].effect.wages == 1100
+}
+
+test "part of a lost day is in no figure of a later cost" {
+  var weeks = [simple_week([:give_grain(3)], food: 20), simple_week([:work_for_wages(12)])]
+  weeks[0].family.hunger_toll = 5000
+  second = play(home_with(20), weeks)[1]
+  expect second.done == [12] and second.household.part_day_lost == 9000
+  expect later_costs(home_with(20), weeks)[0].effect == Effect { hunger: 3 }
 }
 
 type Few = Int where 0 <= it <= 20
