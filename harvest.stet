@@ -1,8 +1,7 @@
 // Advances a farming household week by week. Importing hindsight adds its exports to the crate.
 
 import ./claims/choices_made {
-  amount_asked, bill_ranking, coins_chosen_for_dues, days_chosen_to_weed, food_ranking,
-  seed_reserved,
+  amount_asked, bill_ranking, coins_chosen_for_dues, commitments_in, food_ranking, seed_reserved,
 }
 import ./claims/deal_books {
   Deal, booked, chosen, forced, has_no_deals_since, is_in_bill_steps, is_in_food_steps,
@@ -153,11 +152,9 @@ export fn advance(household: Household, week: Week) -> Outcome fails Problem {
   // given up first.
   claim if succeeds {
     ranking = food_ranking(household.food_fallbacks, week.choices)
-    weeding = days_chosen_to_weed(week.choices, result.done)
-    paid = coins_chosen_for_dues(none, week.choices, result.done)
-    means = means_left(result.household, result.report, week, weeding, paid)
-    (result.report.seed_eaten == 0
-        or (ranking.find(:eat_seed) is some(rank) and means.are_gone(ranking, rank, week)))
+    means = means_left(result.household, result.report, week)
+      .after(commitments_in(week.choices, result.done))
+    (result.report.seed_eaten == 0 or means.are_down_to_seed(ranking, week))
       and (result.report.hunger.unmet == 0 or means.are_gone(ranking, ranking.size, week))
   }
 
@@ -214,8 +211,8 @@ export fn advance(household: Household, week: Week) -> Outcome fails Problem {
   // **Forced sales.** A family that was made to sell had a pressing due, and ends the week with
   // nothing of what it would have given up first. force_sale says how much may be sold.
   claim if succeeds and result.forced_sale != ForcedSale {} {
-    weeding = days_chosen_to_weed(week.choices, result.done)
-    means = means_left(result.household, result.report, week, weeding, 0)
+    means = means_left(result.household, result.report, week)
+      .after(commitments_in(week.choices, result.done))
     dues.any(due => due.owed > 0 and is_out_of_patience(due))
       and every fallback in result.household.bill_fallbacks { not means.could_raise(fallback) }
   }

@@ -5,6 +5,7 @@ import ../farm/dues { Label }
 import ../farm/household { BillFallback, FoodFallback }
 import ../farm/units { Count }
 import ../farm/week { Choice }
+import ./fallbacks_left { Commitments }
 
 pub spec fn amount_asked(choice: Choice) -> Int {
   match choice {
@@ -42,7 +43,13 @@ pub spec fn bill_ranking(opening: [BillFallback], choices: [Choice]) -> [BillFal
   bill_ranking(opening, choices[..choices.size - 1])
 }
 
-// The days that the player chose to spend weeding, which no fallback may take.
+pub spec fn commitments_in(choices: [Choice], done: [Count]) -> Commitments {
+  Commitments {
+    weeding_days: days_chosen_to_weed(choices, done),
+    coins_for_dues: coins_chosen_for_dues(none, choices, done),
+  }
+}
+
 pub spec fn days_chosen_to_weed(choices: [Choice], done: [Count]) -> Int {
   days = done.last() else return 0
   earlier = days_chosen_to_weed(choices, done[..done.size - 1])

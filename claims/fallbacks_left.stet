@@ -9,10 +9,9 @@ import ../farm/week { Week }
 pub spec data Means {
   spare_grain: Int,
   grain_on_sale: Int,
-  // What's left of the cash that the week began with. Meals come first, so bills don't count, and
-  // nor do dues that the player hadn't chosen to pay.
+  // What's left of the cash that the week began with, apart from any that went to bills and dues.
   savings: Int,
-  // Days that were idle, or went to weeding that the player hadn't chosen.
+  // Days that were idle, or went to weeding.
   free_days: Int,
   work_on_offer: Int,
   has_goats: Bool,
@@ -22,27 +21,32 @@ pub spec data Means {
   seed: Int,
 }
 
-pub spec fn means_left(
-  home: Household,
-  report: Report,
-  week: Week,
-  chosen_weeding: Int,
-  chosen_dues: Int,
-) -> Means {
+// Meals come before bills, dues and weeding, so what went to those counts as still there.
+pub spec fn means_left(home: Household, report: Report, week: Week) -> Means {
   cash = report.cash
   opening_cash = home.cash - cash.net()
   Means {
     spare_grain: home.store.held() - home.store.seed,
     grain_on_sale: week.market.grain_on_sale - report.grain.bought,
-    savings: opening_cash
-      - (cash.grain_purchases + cash.goat_purchases + cash.repaid + chosen_dues),
-    free_days: report.days.idle + report.days.weeding - chosen_weeding,
+    savings: opening_cash - (cash.grain_purchases + cash.goat_purchases + cash.repaid),
+    free_days: report.days.idle + report.days.weeding,
     work_on_offer: week.market.work_on_offer - report.days.wages,
     has_goats: not home.herd.goats.is_empty(),
     credit: week.market.credit_limit - home.debt,
     kin_grain: week.kin_grain - report.grain.received,
     can_cut: week.family.can_cut - report.hunger.cut,
     seed: home.store.seed,
+  }
+}
+
+// The weeding and the payments of dues that the player chose, which no fallback may take back.
+pub spec data Commitments { weeding_days: Int, coins_for_dues: Int }
+
+pub spec fn Means.after(self, commitments: Commitments) -> Means {
+  Means {
+    ..self,
+    savings: @savings - commitments.coins_for_dues,
+    free_days: @free_days - commitments.weeding_days,
   }
 }
 
@@ -72,6 +76,11 @@ pub spec fn Means.could_raise(self, fallback: BillFallback) -> Bool {
 pub spec fn Means.are_gone(self, ranking: [FoodFallback], count: Int, week: Week) -> Bool {
   @spare_grain <= 0
     and every rank, fallback in ranking { rank >= count or not @could_use(fallback, week) }
+}
+
+// The seed is ranked, and all that comes before it is gone.
+pub spec fn Means.are_down_to_seed(self, ranking: [FoodFallback], week: Week) -> Bool {
+  ranking.find(:eat_seed) is some(rank) and @are_gone(ranking, rank, week)
 }
 
 // Nothing has been regained since `earlier`.

@@ -58,17 +58,18 @@ spec fn Savings.are_left_after(self, mealtime: Turn, count: Int) -> Bool {
 }
 
 pub fn feed(edit turn: Turn) -> List<FoodStep> {
-  spec chosen_weeding = old turn.report.days.weeding
-  spec chosen_dues = old turn.report.cash.dues_paid
+  spec commitments = (old turn).commitments()
+  spec ranking = old turn.home.food_fallbacks
 
   proved require turn.home.store.has_its_seed()
   proved require turn.report.seed_eaten == 0 and turn.report.cash.bills_paid == 0
   claim turn.carries_on(old turn) and turn.home.fields == old turn.home.fields
   claim turn.has_reported_meals()
   claim turn.report.grain.eaten < turn.week.family.food or turn.home.weakness == 0
-  claim turn.report.seed_eaten == 0 or turn.is_down_to_seed(chosen_weeding, chosen_dues)
+  claim turn.report.seed_eaten == 0
+    or turn.means().after(commitments).are_down_to_seed(ranking, turn.week)
   claim turn.report.hunger.unmet == 0
-    or turn.has_no_means(turn.home.food_fallbacks.size, chosen_weeding, chosen_dues)
+    or turn.means().after(commitments).are_gone(ranking, ranking.size, turn.week)
   claim every deal: Deal {
     booked(deal, turn.report) == booked(deal, old turn.report) or is_in_food_steps(deal, result)
   }
@@ -88,27 +89,26 @@ pub fn feed(edit turn: Turn) -> List<FoodStep> {
   }
 
   claim turn.report.hunger.unmet == 0
-    or not buys_a_kg(turn, meal_money(turn, old turn, turn.home.food_fallbacks.size))
+    or not buys_a_kg(turn, meal_money(turn, old turn, ranking.size))
 
   // Until `spend_cash` comes up, meals take no more than was raised in the ways that have come up.
   claim every count: Int {
-    ranking = turn.home.food_fallbacks
     has_come_up(:spend_cash, ranking, count)
       or bought_in(result, ranking, count) * turn.week.market.grain.buy <= raised(turn, count)
   }
 
   // The steps leave out none of the grain that was bought for the meals.
-  claim bought_in(result, turn.home.food_fallbacks, turn.home.food_fallbacks.size)
+  claim bought_in(result, ranking, ranking.size)
     == turn.report.grain.bought - old turn.report.grain.bought
 
   turn.eat_spare_grain()
 
-  spec ranking = turn.home.food_fallbacks
   var savings = Savings.at_mealtime(turn), steps = List<FoodStep>()
   for rank, fallback in copy turn.home.food_fallbacks {
     invariant turn.carries_on(old turn)
     invariant not turn.is_short() or turn.has_tried(rank)
-    invariant turn.report.seed_eaten == 0 or turn.is_down_to_seed(chosen_weeding, chosen_dues)
+    invariant turn.report.seed_eaten == 0
+      or turn.means().after(commitments).are_down_to_seed(ranking, turn.week)
     invariant every deal: Deal {
       booked(deal, turn.report) == booked(deal, old turn.report) or is_in_food_steps(deal, steps)
     }

@@ -3,7 +3,7 @@
 
 import ../claims/deal_books { has_no_deals_since }
 import ../claims/due_books { are_carried_over, are_paid_down_from, is_out_of_patience }
-import ../claims/fallbacks_left { Means, means_left }
+import ../claims/fallbacks_left { Commitments, Means, means_left }
 import ../claims/field_books { book_since, fields_balance, is_worked_from, one_book_changes }
 import ./dues { Account, Group, Label, carry_over, open_accounts, pay_toward, put_off }
 import ./field { Field }
@@ -416,25 +416,19 @@ pub spec fn Turn.has_tried(self, count: Int) -> Bool {
     and every rank, fallback in @home.food_fallbacks { rank >= count or @has_exhausted(fallback) }
 }
 
-pub spec fn Turn.means(self, chosen_weeding: Int, chosen_dues: Int) -> Means {
-  means_left(@home, @report, @week, chosen_weeding, chosen_dues)
-}
+pub spec fn Turn.means(self) -> Means { means_left(@home, @report, @week) }
 
-pub spec fn Turn.has_no_means(self, count: Int, chosen_weeding: Int, chosen_dues: Int) -> Bool {
-  @means(chosen_weeding, chosen_dues).are_gone(@home.food_fallbacks, count, @week)
-}
-
-pub spec fn Turn.is_down_to_seed(self, chosen_weeding: Int, chosen_dues: Int) -> Bool {
-  @home.food_fallbacks.find(:eat_seed) is some(rank)
-    and @has_no_means(rank, chosen_weeding, chosen_dues)
+// Until the dues are settled and free days weed, the books show only what the player chose of each.
+pub spec fn Turn.commitments(self) -> Commitments {
+  Commitments { weeding_days: @report.days.weeding, coins_for_dues: @report.cash.dues_paid }
 }
 
 pub spec fn Turn.could_raise(self, fallback: BillFallback) -> Bool {
-  @means(@report.days.weeding, 0).could_raise(fallback)
+  @means().after(@commitments()).could_raise(fallback)
 }
 
 pub spec fn Turn.regains_nothing(self, earlier: Turn) -> Bool {
-  @means(0, 0).are_within(earlier.means(0, 0))
+  @means().are_within(earlier.means())
 }
 
 pub spec fn Turn.is_short(self) -> Bool {
