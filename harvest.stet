@@ -252,7 +252,6 @@ export fn advance(household: Household, week: Week) -> Outcome fails Problem {
   var turn = Turn.new(household, week)
   turn.age_store()
   turn.charge_interest()
-  prove turn.has_balanced_fields() and turn.has_put_off_nothing_pressing()
   prove every deal: Deal { booked(deal, turn.report) == 0 }
   done = carry_out_choices(edit turn)
 
@@ -272,8 +271,7 @@ export fn advance(household: Household, week: Week) -> Outcome fails Problem {
       or is_in_food_steps(deal, food_steps)
   }
 
-  prove turn.accounts == after_choices and turn.unbooked_dues() == 0
-  prove turn.has_put_off_nothing_pressing()
+  prove turn.accounts == after_choices
   (bill_steps, forced_sale) = settle_bills(edit turn)
   prove turn.accounts.map(account => account.due) == dues
   prove every account in turn.accounts { is_balanced(account) }

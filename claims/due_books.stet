@@ -29,6 +29,16 @@ pub spec fn is_out_of_patience(due: OpenDue) -> Bool {
   due.patience is some(weeks) and due.weeks_to_deadline + weeks <= 0
 }
 
+// Each due has an account that balances, in the same order, and none that's pressing is put off.
+pub spec fn are_accounts_of(accounts: [Account], dues: [OpenDue]) -> Bool {
+  opaque
+  accounts.size == dues.size and every at, account in accounts {
+    account.due == dues[at]
+      and is_balanced(account)
+      and not (account.is_put_off and is_out_of_patience(account.due))
+  }
+}
+
 // Its deadline hasn't come, or the player has put it off.
 pub spec fn can_wait(due: OpenDue, choices: [Choice]) -> Bool {
   due.weeks_to_deadline > 0

@@ -1,7 +1,7 @@
 // Pays the dues and the plain bills, from cash, by the family's fallbacks, and last by force.
 
 import ../claims/deal_books { Deal, booked, forced, is_in_bill_steps, raises_money }
-import ../claims/due_books { is_out_of_patience }
+import ../claims/due_books { are_paid_down_from, is_out_of_patience }
 import ../claims/leftover_cash { is_leftover_from, is_only_leftover }
 import ./dues { owed_on, total_left }
 import ./household { BillFallback }
@@ -16,15 +16,14 @@ pub data BillStep { fallback: BillFallback, raised: Money }
 pub data ForcedSale { grain: Kg = 0, goats: Count = 0 }
 
 pub fn settle_bills(edit turn: Turn) -> (List<BillStep>, ForcedSale) {
-  proved require turn.home.store.has_its_seed() and turn.has_put_off_nothing_pressing()
-  claim turn.carries_on(old turn) and turn.home.fields == old turn.home.fields
+  claim turn.respects_choices(old turn) and turn.home.fields == old turn.home.fields
   claim turn.keeps_meals(old turn) and turn.regains_nothing(old turn)
   claim every deal: Deal {
     booked(deal, turn.report) == booked(deal, old turn.report) + forced(deal, result.1)
       or is_in_bill_steps(deal, result.0)
   }
 
-  claim turn.keeps_accounts(old turn)
+  claim are_paid_down_from(turn.accounts, old turn.accounts)
   claim every at, account in turn.accounts {
     (old turn).accounts[at].is_in(:payable) or account.paid == (old turn).accounts[at].paid
   }
@@ -68,8 +67,6 @@ pub fn settle_bills(edit turn: Turn) -> (List<BillStep>, ForcedSale) {
 fn force_sale(edit turn: Turn) -> ForcedSale {
   spec needed = min(total_left(old turn.accounts, :pressing), Int.max_value())
 
-  proved require turn.home.store.has_its_seed()
-
   // **Forced sales.** The ranked fallbacks have covered the pressing dues, or else are exhausted.
   proved require turn.home.cash >= min(total_left(turn.accounts, :pressing), Int.max_value())
     or every fallback in turn.home.bill_fallbacks { not turn.could_raise(fallback) }
@@ -85,7 +82,7 @@ fn force_sale(edit turn: Turn) -> ForcedSale {
   claim is_only_leftover(turn.home.cash - needed, [], result, turn.report, turn.week.market)
   claim result.goats == 0 or turn.report.cash.goat_sales > 0
 
-  claim turn.carries_on(old turn) and turn.regains_nothing(old turn)
+  claim turn.respects_choices(old turn) and turn.regains_nothing(old turn)
   claim every deal: Deal {
     booked(deal, turn.report) == booked(deal, old turn.report) + forced(deal, result)
   }
@@ -101,7 +98,7 @@ fn as_target(sum: i128) -> Money { Int(min(sum, Int.max_value())) }
 
 // Raises what cash lacks of `needed`, and returns how much was given up for it.
 fn top_up(edit turn: Turn, source: BillFallback, needed: Money) -> Count {
-  claim turn.carries_on(old turn) and turn.regains_nothing(old turn)
+  claim turn.respects_choices(old turn) and turn.regains_nothing(old turn)
   claim turn.accounts == old turn.accounts and turn.keeps_meals(old turn)
   claim turn.report.days.weeding == old turn.report.days.weeding
   claim every deal: Deal {

@@ -5,7 +5,7 @@ import ../claims/choices_made {
   seed_reserved,
 }
 import ../claims/deal_books { Deal, booked, chosen, is_made_by }
-import ../claims/due_books { can_wait }
+import ../claims/due_books { are_paid_down_from, can_wait }
 import ../claims/field_books { sown_in }
 import ./turn { Turn }
 import ./units { Count }
@@ -15,7 +15,6 @@ import ./week { Choice }
 pub fn carry_out_choices(edit turn: Turn) -> List<Count> {
   claim result.size == turn.week.choices.size
   claim every at, choice in turn.week.choices { result[at] <= amount_asked(choice) }
-  claim turn.follows(old turn) and turn.keeps_fields(old turn)
   claim turn.week.choices.any(choice => choice is :reserve_seed(_)) or turn.keeps_seed(old turn)
   claim turn.home.fields.size == old turn.home.fields.size
   claim every at, field in turn.home.fields {
@@ -36,7 +35,7 @@ pub fn carry_out_choices(edit turn: Turn) -> List<Count> {
       == booked(deal, old turn.report) + chosen(deal, turn.week.choices, result)
   }
 
-  claim turn.keeps_accounts(old turn)
+  claim are_paid_down_from(turn.accounts, old turn.accounts)
   claim every at, account in turn.accounts {
     account.paid
       <= (old turn).accounts[at].paid
@@ -60,7 +59,6 @@ pub fn carry_out_choices(edit turn: Turn) -> List<Count> {
 
 fn carry_out(edit turn: Turn, choice: Choice) -> Count {
   claim result <= amount_asked(choice)
-  claim turn.follows(old turn) and turn.keeps_fields(old turn)
   claim choice is :reserve_seed(_) or turn.keeps_seed(old turn)
   claim turn.home.fields.size == old turn.home.fields.size
   claim every at, field in turn.home.fields {
@@ -105,7 +103,7 @@ fn carry_out(edit turn: Turn, choice: Choice) -> Count {
     == old turn.report.cash.dues_paid + if choice is :pay_dues(_, _) { result } else { 0 }
 
   // Only the dues that are named are paid, and those that are put off are left out of the bills.
-  claim turn.keeps_accounts(old turn)
+  claim are_paid_down_from(turn.accounts, old turn.accounts)
   claim every at, account in turn.accounts {
     before = (old turn).accounts[at]
     is_named = choice is :pay_dues(label, _) and label == account.due.label

@@ -4,16 +4,16 @@ import ../claims/deal_books { has_no_deals_since }
 import ./turn { Turn }
 
 pub fn harvest_fields(edit turn: Turn) {
-  proved require turn.report.days.total() == turn.week.family.workdays
-  claim turn.carries_on(old turn) and has_no_deals_since(old turn.report, turn.report)
+  claim turn.respects_choices(old turn) and has_no_deals_since(old turn.report, turn.report)
   claim turn.report.days.idle == 0 or turn.home.fields.all(field => field.ripe() == 0)
 
   for index in 0..turn.home.fields.size { _ = turn.harvest(index, turn.week.family.workdays) }
 }
 
 pub fn weed_fields(edit turn: Turn) {
-  proved require turn.report.days.total() == turn.week.family.workdays
-  claim turn.carries_on(old turn) and turn.keeps_meals(old turn) and turn.regains_nothing(old turn)
+  claim turn.respects_choices(old turn)
+    and turn.keeps_meals(old turn)
+    and turn.regains_nothing(old turn)
   claim has_no_deals_since(old turn.report, turn.report)
   claim turn.report.days.idle == 0 or turn.home.fields.all(field => field.weeds() == 0)
   claim every at, field in turn.home.fields { field.ripe() == (old turn).home.fields[at].ripe() }

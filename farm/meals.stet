@@ -61,9 +61,8 @@ pub fn feed(edit turn: Turn) -> List<FoodStep> {
   spec commitments = (old turn).commitments()
   spec ranking = old turn.home.food_fallbacks
 
-  proved require turn.home.store.has_its_seed()
   proved require turn.report.seed_eaten == 0 and turn.report.cash.bills_paid == 0
-  claim turn.carries_on(old turn) and turn.home.fields == old turn.home.fields
+  claim turn.respects_choices(old turn) and turn.home.fields == old turn.home.fields
   claim turn.has_reported_meals()
   claim turn.report.grain.eaten < turn.week.family.food or turn.home.weakness == 0
   claim turn.report.seed_eaten == 0
@@ -105,7 +104,7 @@ pub fn feed(edit turn: Turn) -> List<FoodStep> {
 
   var savings = Savings.at_mealtime(turn), steps = List<FoodStep>()
   for rank, fallback in copy turn.home.food_fallbacks {
-    invariant turn.carries_on(old turn)
+    invariant turn.respects_choices(old turn)
     invariant not turn.is_short() or turn.has_tried(rank)
     invariant turn.report.seed_eaten == 0
       or turn.means().after(commitments).are_down_to_seed(ranking, turn.week)
@@ -159,7 +158,7 @@ fn fall_back(edit turn: Turn, fallback: FoodFallback, savings: Money) {
   proved require fallback is not :eat_seed
     or (turn.home.food_fallbacks.find(:eat_seed) is some(rank) and turn.has_tried(rank))
   proved require turn.has_tried(0) and savings <= turn.home.cash
-  claim turn.carries_on(old turn)
+  claim turn.respects_choices(old turn)
   claim turn.has_tried(0) and turn.regains_nothing(old turn)
   claim fallback is :eat_seed or turn.report.seed_eaten == old turn.report.seed_eaten
   claim turn.shortfall() <= old turn.shortfall()

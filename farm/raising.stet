@@ -8,7 +8,7 @@ import ./units { Count, Money }
 // Gives up the fewest kilograms, days or goats that raise `target`, or else all that it can.
 // Returns how many that was, or for a loan, the coins.
 pub fn raise_money(edit turn: Turn, source: BillFallback, target: Money) -> Count {
-  claim turn.carries_on(old turn) and turn.regains_nothing(old turn)
+  claim turn.respects_choices(old turn) and turn.regains_nothing(old turn)
   claim every deal: Deal {
     booked(deal, turn.report) == booked(deal, old turn.report)
       or (raises_money(deal, source) and turn.home.cash > old turn.home.cash)

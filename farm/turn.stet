@@ -2,11 +2,10 @@
 // the books what it did. An action does as much as it can of what's wanted, and returns how much.
 
 import ../claims/deal_books { has_no_deals_since }
-import ../claims/due_books { are_carried_over, are_paid_down_from, is_out_of_patience }
+import ../claims/due_books { all_dues, are_accounts_of, are_carried_over, are_paid_down_from }
 import ../claims/fallbacks_left { Commitments, Means, means_left }
 import ../claims/field_books { book_since, fields_balance, is_worked_from, one_book_changes }
 import ./dues { Account, Group, Label, carry_over, open_accounts, pay_toward, put_off }
-import ./field { Field }
 import ./household { BillFallback, FoodFallback, Household }
 import ./report { DayBook, RentBook, Report }
 import ./units { Count, Days, Kg, Money, whole }
@@ -18,44 +17,70 @@ pub type Turn {
   pub readonly report: Report,
   // The week's dues. Those in `home` and `report` aren't up to date until `close_accounts`.
   pub readonly accounts: List<Account>,
-  pub readonly opening_fields: ProofOnly<List<Field>>,
+  // The household as the week found it.
+  pub readonly opening: ProofOnly<Household>,
 }
+  claim every pub method {
+    identical(@week, old @week) and identical(@opening, old @opening)
+  }
   // A fallback is judged to be exhausted by the books, so they mustn't overstate what it gave.
   claim @report.keeps_to(@week)
-  claim every pub method { @follows(old self) }
+  // **Grain.**
+  claim @home.store.held() == @opening.store.held() + @report.grain.net()
+  // **Money.**
+  claim @home.cash == @opening.cash + @report.cash.net()
+  claim @home.debt == @opening.debt + @report.cash.borrowed - @report.cash.repaid
+  claim @home.unpaid_bills + @report.cash.bills_paid
+    == @opening.unpaid_bills + @week.bill + @report.interest + @report.rent.charged
+  claim @home.debt <= max(@opening.debt, @week.market.credit_limit)
+  claim every pub method { @home.debt <= max(old @home.debt, @week.market.credit_limit) }
+  // **Goats.**
+  claim @home.herd.goats.size == @opening.herd.goats.size + @report.goats.net()
+  claim @report.goats.died == 0 or @week.season.grazing < 0
+  // **Weakness.**
+  claim @report.days.too_weak * whole + @home.part_day_lost
+    == @week.family.workdays * @opening.weakness + @opening.part_day_lost
   // **Seed.**
+  claim @home.store.has_its_seed()
   claim every pub method except [age_store, reserve_seed] { @keeps_seed(old self) }
   claim every pub method except [eat_seed] { @report.seed_eaten == old @report.seed_eaten }
+  // **Rankings.**
   claim every pub method except [rank_food_fallbacks] {
     @home.food_fallbacks == old @home.food_fallbacks
   }
   claim every pub method except [rank_bill_fallbacks] {
     @home.bill_fallbacks == old @home.bill_fallbacks
   }
-  // **Workdays.** Weeds are cleared only by days that are booked as weeding, one for one.
+  // **Workdays.**
+  claim @report.days.total() == @week.family.workdays
+  claim @report.cash.wages == @report.days.wages * @week.market.daily_wage
+  claim every pub method { @report.days.idle <= old @report.days.idle }
+  // Weeds are cleared only by days that are booked as weeding, one for one.
   claim every pub method except [grow] {
     @weeds() + @report.days.weeding == old (@weeds() + @report.days.weeding)
   }
   // **Dues.**
-  claim every pub method { @keeps_accounts(old self) }
-  // **Fields.**
-  claim every pub method except [grow] { @keeps_fields(old self) }
+  claim are_accounts_of(@accounts, all_dues(@opening.dues, @week.dues))
+  claim @accounts.sum(account => account.paid) == @report.cash.dues_paid
+  claim every pub method { are_paid_down_from(@accounts, old @accounts) }
+  // **Fields.** Until the crops grow, they change only by the work that's in the books.
+  claim if @report.crop_losses.is_empty() { fields_balance(@opening.fields, @home.fields, @report) }
+  claim every pub method except [grow] { @report.crop_losses == old @report.crop_losses }
   claim every pub method except [sow, grow] { @sows_nothing(old self) }
   claim every pub method except [sow, weed, harvest, grow] { @home.fields == old @home.fields }
 
 // Opens the week's books. Its bill and dues arrive, and last week's hunger takes its workdays.
 pub fn Turn.new(take home: Household, week: Week) -> Turn {
-  claim result.has_balanced_fields()
-  claim result.report.days.too_weak * whole + result.home.part_day_lost
-    == week.family.workdays * old home.weakness + old home.part_day_lost
+  proved require home.store.has_its_seed()
 
+  spec opening = home
   home.unpaid_bills += week.bill
   work_lost = week.family.workdays * home.weakness + home.part_day_lost
   too_weak = work_lost / whole
   home.part_day_lost = work_lost % whole
   days = DayBook { too_weak, idle: week.family.workdays - too_weak }
   accounts = open_accounts(home.dues, week.dues)
-  Turn { week, opening_fields: proof_only(home.fields), home, report: Report { days }, accounts }
+  Turn { week, opening: proof_only(opening), home, report: Report { days }, accounts }
 }
 
 // Grain
@@ -137,13 +162,13 @@ pub fn Turn.sow(edit self, index: Size, wanted: Kg) -> Kg {
   @report.grain.sown += kg
   @report.days.idle -= days
   @report.days.sowing += days
-  prove if (old self).has_balanced_fields() {
-    earlier = book_since(@opening_fields[index], (old @home.fields)[index])
-    book_since(@opening_fields[index], @home.fields[index]).sowing_days
+  prove if @report.crop_losses.is_empty() {
+    earlier = book_since(@opening.fields[index], (old @home.fields)[index])
+    book_since(@opening.fields[index], @home.fields[index]).sowing_days
       == earlier.sowing_days + days
   }
 
-  proof one_book_changes(@opening_fields, old @home.fields, @home.fields, index)
+  proof one_book_changes(@opening.fields, old @home.fields, @home.fields, index)
   kg
 }
 
@@ -151,7 +176,7 @@ pub fn Turn.weed(edit self, index: Size, wanted: Days) -> Days {
   days = @home.fields[index].weed(@free_days(wanted))
   @report.days.idle -= days
   @report.days.weeding += days
-  proof one_book_changes(@opening_fields, old @home.fields, @home.fields, index)
+  proof one_book_changes(@opening.fields, old @home.fields, @home.fields, index)
   days
 }
 
@@ -161,15 +186,15 @@ pub fn Turn.harvest(edit self, index: Size, wanted: Days) -> Days {
   @report.grain.harvested += kg
   @report.days.idle -= days
   @report.days.harvesting += days
-  prove if (old self).has_balanced_fields() {
-    earlier = book_since(@opening_fields[index], (old @home.fields)[index])
-    book = book_since(@opening_fields[index], @home.fields[index])
-    is_worked_from(@opening_fields[index], @home.fields[index])
+  prove if @report.crop_losses.is_empty() {
+    earlier = book_since(@opening.fields[index], (old @home.fields)[index])
+    book = book_since(@opening.fields[index], @home.fields[index])
+    is_worked_from(@opening.fields[index], @home.fields[index])
       and book.reaped == earlier.reaped + kg
       and book.harvesting_days == earlier.harvesting_days + days
   }
 
-  proof one_book_changes(@opening_fields, old @home.fields, @home.fields, index)
+  proof one_book_changes(@opening.fields, old @home.fields, @home.fields, index)
   days
 }
 
@@ -322,30 +347,10 @@ pub fn Turn.grow(edit self) {
 
 // The terms that the claims use
 
-// Every change since `earlier` is in the books.
-pub spec fn Turn.follows(self, earlier: Turn) -> Bool {
-  identical(@week, earlier.week)
-    and identical(@opening_fields, earlier.opening_fields)
-    and @opening_grain() == earlier.opening_grain()
-    and @opening_cash() == earlier.opening_cash()
-    and @opening_debt() == earlier.opening_debt()
-    and @billed() == earlier.billed()
-    and @opening_goats() == earlier.opening_goats()
-    and (@report.goats.died == earlier.report.goats.died or @week.season.grazing < 0)
-    and @report.days.total() == earlier.report.days.total()
-    and @report.days.idle <= earlier.report.days.idle
-    and @report.days.too_weak == earlier.report.days.too_weak
-    and @home.part_day_lost == earlier.home.part_day_lost
-    and @home.debt <= max(earlier.home.debt, @week.market.credit_limit)
-    and @unearned_wages() == earlier.unearned_wages()
-    and (@home.store.has_its_seed() or not earlier.home.store.has_its_seed())
-}
-
-// All that holds of the family's own actions, which come after the player's choices.
-pub spec fn Turn.carries_on(self, earlier: Turn) -> Bool {
-  @follows(earlier)
-    and @keeps_seed(earlier)
-    and @keeps_fields(earlier)
+// Since `earlier`, the family has kept to what the player settled. It has sown nothing, changed no
+// ranking, and taken no seed but what's reported as eaten.
+pub spec fn Turn.respects_choices(self, earlier: Turn) -> Bool {
+  @keeps_seed(earlier)
     and @sows_nothing(earlier)
     and @home.store.seed + @report.seed_eaten == earlier.home.store.seed + earlier.report.seed_eaten
     and @home.food_fallbacks == earlier.home.food_fallbacks
@@ -362,35 +367,9 @@ pub spec fn Turn.seed_accounted_for(self) -> Int {
   @home.store.seed + @report.grain.sown + @report.seed_eaten
 }
 
-// Since `earlier`, all work on the fields is in the books, and no crop has grown or been lost.
-pub spec fn Turn.keeps_fields(self, earlier: Turn) -> Bool {
-  (@has_balanced_fields() or not earlier.has_balanced_fields())
-    and @report.crop_losses == earlier.report.crop_losses
-}
-
-// Since `earlier`, the dues have been paid just what the cash book says, and none that's pressing
-// has been put off.
-pub spec fn Turn.keeps_accounts(self, earlier: Turn) -> Bool {
-  are_paid_down_from(@accounts, earlier.accounts)
-    and @unbooked_dues() == earlier.unbooked_dues()
-    and (@has_put_off_nothing_pressing() or not earlier.has_put_off_nothing_pressing())
-}
-
-pub spec fn Turn.has_put_off_nothing_pressing(self) -> Bool {
-  every account in @accounts { not (account.is_put_off and is_out_of_patience(account.due)) }
-}
-
-pub spec fn Turn.unbooked_dues(self) -> Int {
-  @accounts.sum(account => account.paid) - @report.cash.dues_paid
-}
-
 pub spec fn Turn.sows_nothing(self, earlier: Turn) -> Bool {
   @home.fields.size == earlier.home.fields.size
     and every at, field in @home.fields { field.sown() == earlier.home.fields[at].sown() }
-}
-
-pub spec fn Turn.has_balanced_fields(self) -> Bool {
-  fields_balance(@opening_fields, @home.fields, @report)
 }
 
 // There's none of the fallback left, or it can't buy another kilogram. This doesn't count money
@@ -444,22 +423,6 @@ pub spec fn Turn.keeps_meals(self, earlier: Turn) -> Bool {
     and @report.hunger == earlier.report.hunger
     and @report.seed_eaten == earlier.report.seed_eaten
     and @home.weakness == earlier.home.weakness
-}
-
-pub spec fn Turn.opening_grain(self) -> Int { @home.store.held() - @report.grain.net() }
-pub spec fn Turn.opening_cash(self) -> Int { @home.cash - @report.cash.net() }
-pub spec fn Turn.opening_goats(self) -> Int { @home.herd.goats.size - @report.goats.net() }
-
-pub spec fn Turn.opening_debt(self) -> Int {
-  @home.debt - @report.cash.borrowed + @report.cash.repaid
-}
-
-pub spec fn Turn.billed(self) -> Int {
-  @home.unpaid_bills + @report.cash.bills_paid - @report.interest - @report.rent.charged
-}
-
-pub spec fn Turn.unearned_wages(self) -> Int {
-  @report.cash.wages - @report.days.wages * @week.market.daily_wage
 }
 
 spec fn Turn.weeds(self) -> Int { @home.fields.sum(field => field.weeds()) }
