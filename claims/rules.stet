@@ -104,10 +104,8 @@ pub spec fn goats_balance(start: Household, week: Week, outcome: Outcome) -> Boo
 pub spec fn seed_is_kept(start: Household, week: Week, outcome: Outcome) -> Bool {
   report = outcome.report
   sound_seed = min(start.store.seed, start.store.held() - report.grain.lost)
-  kept_or_eaten = outcome.household.store.seed + report.seed_eaten
-  kept_or_eaten == seed_reserved(sound_seed, week.choices, outcome.done)
-    and (week.choices.any(choice => choice is :reserve_seed(_))
-      or kept_or_eaten + report.grain.sown >= sound_seed)
+  outcome.household.store.seed + report.seed_eaten
+    == seed_reserved(sound_seed, week.choices, outcome.done)
 }
 
 // Turn.record_hunger says when a meal may be unmet.
