@@ -1,11 +1,7 @@
 // Advances a farming household week by week. Importing hindsight adds its exports to the crate.
 
-import ./claims/choices_made { coins_chosen_for_dues, food_ranking }
-import ./claims/deal_books {
-  Deal, booked, chosen, has_no_deals_since, is_in_food_steps, taken_as_rent,
-}
-import ./claims/due_books { all_dues, can_wait, is_balanced }
-import ./claims/field_books { all_reaped, growth_keeps_books }
+import ./claims/choices_made { food_ranking }
+import ./claims/field_books { growth_keeps_books }
 import ./claims/playable { is_playable }
 import ./claims/rules
 import ./claims/weakness {
@@ -66,54 +62,26 @@ export fn advance(household: Household, week: Week) -> Outcome fails Problem {
   // The charge for rent can't take the meals' money, since they're over before it's made.
   claim before Turn.pay_rent(turn) { turn.has_reported_meals() and turn.report.rent.charged == 0 }
 
-  spec dues = all_dues(household.dues, week.dues)
   if find_problem(household, week) is some(problem) { fail problem }
 
+  // The week opens, and the player has the first say.
   var turn = Turn.new(household, week)
   turn.age_store()
   turn.charge_interest()
-  prove every deal: Deal { booked(deal, turn.report) == 0 }
   done = carry_out_choices(edit turn)
 
-  // Days that the player left go to ripe crops first, then to the fallbacks, and last to the weeds.
-  spec after_choices = turn.accounts
+  // The family does the rest. Its free days go to ripe crops, then to fallbacks, and last to weeds.
   harvest_fields(edit turn)
-  prove every deal: Deal {
-    booked(deal, turn.report) == chosen(deal, week.choices, done)
-  }
-
   food_steps = feed(edit turn)
-  prove turn.report.rent.handed_over == 0 and turn.report.rent.charged == 0
   turn.pay_rent()
-  prove every deal: Deal {
-    booked(deal, turn.report)
-        == chosen(deal, week.choices, done) + taken_as_rent(deal, turn.report.rent)
-      or is_in_food_steps(deal, food_steps)
-  }
-
-  prove turn.accounts == after_choices
   (bill_steps, forced_sale) = settle_bills(edit turn)
-  prove turn.accounts.map(account => account.due) == dues
-  prove every account in turn.accounts { is_balanced(account) }
-  prove every account in turn.accounts {
-    if can_wait(account.due, week.choices) {
-      account.paid <= coins_chosen_for_dues(account.due.label, week.choices, done)
-    }
-  }
-
-  spec settled = turn.report
   turn.close_accounts()
   weed_fields(edit turn)
 
-  prove turn.report.days.idle == 0
-      or turn.report.grain.harvested == household.fields.sum(field => field.ripe()) by {
-    all_reaped(household.fields, turn.home.fields)
-  }
-
-  spec worked = turn.home.fields
-  prove turn.report.crop_losses.is_empty() and turn.week.season == week.season
+  // Crops and goats grow.
+  spec worked_fields = turn.home.fields
   turn.grow()
-  prove has_no_deals_since(settled, turn.report) and turn.report.rent == settled.rent
+
   outcome = Outcome {
     household: turn.home,
     done,
@@ -123,7 +91,8 @@ export fn advance(household: Household, week: Week) -> Outcome fails Problem {
     report: turn.report,
   }
 
-  proof growth_keeps_books(household, week, worked, outcome)
+  // A Turn balances its fields only until they grow, and `crops_balance` is about the whole week.
+  proof growth_keeps_books(household, week, worked_fields, outcome)
   outcome
 }
 

@@ -39,6 +39,16 @@ pub spec fn are_accounts_of(accounts: [Account], dues: [OpenDue]) -> Bool {
   }
 }
 
+// Each due has a line, in the same order, with the right fee and every coin paid or left.
+pub spec fn are_lines_of(lines: [DueLine], dues: [OpenDue]) -> Bool {
+  opaque
+  lines.size == dues.size and every at, line in lines {
+    line.label == dues[at].label
+      and line.fee == fee_on(dues[at])
+      and line.paid + line.left == dues[at].owed + line.fee
+  }
+}
+
 // Its deadline hasn't come, or the player has put it off.
 pub spec fn can_wait(due: OpenDue, choices: [Choice]) -> Bool {
   due.weeks_to_deadline > 0

@@ -102,10 +102,15 @@ pub proof fn one_book_changes(start: [Field], before: [Field], after: [Field], i
   }
 }
 
+pub spec fn ripe_in(fields: [Field]) -> Int {
+  opaque
+  fields.sum(field => field.ripe())
+}
+
 // Once no field has a ripe crop, all that was ripe has been reaped.
 pub proof fn all_reaped(start: [Field], now: [Field]) {
   claim if now.size == start.size and now.all(field => field.ripe() == 0) {
-    books_since(start, now).sum(book => book.reaped) == start.sum(field => field.ripe())
+    books_since(start, now).sum(book => book.reaped) == ripe_in(start)
   }
 }
 

@@ -12,9 +12,9 @@ import ./choices_made {
 import ./deal_books {
   Deal, booked, chosen, forced, is_in_bill_steps, is_in_food_steps, taken_as_rent,
 }
-import ./due_books { all_dues, are_carried_over, can_wait, fee_on, is_out_of_patience }
+import ./due_books { all_dues, are_carried_over, are_lines_of, can_wait, is_out_of_patience }
 import ./fallbacks_left { Means, means_left }
-import ./field_books { add_up_to, field_books }
+import ./field_books { add_up_to, field_books, ripe_in }
 import ./leftover_cash { is_only_leftover }
 
 // Choices and deals
@@ -77,7 +77,7 @@ pub spec fn workdays_balance(start: Household, week: Week, outcome: Outcome) -> 
     // No day is left idle while weeds take a crop, or a ripe one waits in the field.
     and if report.days.idle > 0 {
       report.crop_losses.all(loss => loss.to_weeds == 0)
-        and report.grain.harvested == start.fields.sum(field => field.ripe())
+        and report.grain.harvested == ripe_in(start.fields)
     }
 }
 
@@ -159,12 +159,7 @@ pub spec fn dues_balance(start: Household, week: Week, outcome: Outcome) -> Bool
   lines = outcome.report.dues
   outcome.report.cash.dues_paid == lines.sum(line => line.paid)
     and are_carried_over(outcome.household.dues, dues, lines)
-    and lines.size == dues.size
-    and every at, line in lines {
-      line.label == dues[at].label
-        and line.fee == fee_on(dues[at])
-        and line.paid + line.left == dues[at].owed + line.fee
-    }
+    and are_lines_of(lines, dues)
 }
 
 // A due that can wait gets no more than the player chose to pay toward its label. Nor is money

@@ -59,6 +59,15 @@ pub fn settle_bills(edit turn: Turn) -> (List<BillStep>, ForcedSale) {
 
   prove total_left(turn.accounts, :pressing) <= total_left(turn.accounts, :payable)
   forced_sale = force_sale(edit turn)
+
+  // A forced sale raises no more than what's demanded either, and all of that is then paid.
+  prove is_only_leftover(
+    turn.home.cash - demanded,
+    steps,
+    forced_sale,
+    turn.report,
+    turn.week.market,
+  )
   _ = turn.pay_dues(:payable, turn.home.cash)
   turn.pay_bills()
   (steps, forced_sale)

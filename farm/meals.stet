@@ -83,7 +83,8 @@ pub fn feed(edit turn: Turn) -> List<FoodStep> {
   // No seed is eaten, and no meal is unmet, while money that was raised in a way that's ranked
   // ahead of that could buy a kilogram.
   claim before Turn.eat_seed(now) {
-    now.home.food_fallbacks.find(:eat_seed) is some(rank)
+    now.home.food_fallbacks == ranking
+      and ranking.find(:eat_seed) is some(rank)
       and not buys_a_kg(now, meal_money(now, old turn, rank))
   }
 

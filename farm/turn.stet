@@ -2,7 +2,9 @@
 // the books what it did. An action does as much as it can of what's wanted, and returns how much.
 
 import ../claims/deal_books { has_no_deals_since }
-import ../claims/due_books { all_dues, are_accounts_of, are_carried_over, are_paid_down_from }
+import ../claims/due_books {
+  all_dues, are_accounts_of, are_carried_over, are_lines_of, are_paid_down_from,
+}
 import ../claims/fallbacks_left { Commitments, Means, means_left }
 import ../claims/field_books { book_since, fields_balance, is_worked_from, one_book_changes }
 import ./dues { Account, Group, Label, carry_over, open_accounts, pay_toward, put_off }
@@ -72,6 +74,18 @@ pub type Turn {
 // Opens the week's books. Its bill and dues arrive, and last week's hunger takes its workdays.
 pub fn Turn.new(take home: Household, week: Week) -> Turn {
   proved require home.store.has_its_seed()
+  claim identical(result.opening, old home) and identical(result.week, week)
+  claim identical(result.home, Household {
+    ..old home,
+    unpaid_bills: result.home.unpaid_bills,
+    part_day_lost: result.home.part_day_lost,
+  })
+
+  claim identical(result.report, Report {
+    days: DayBook { too_weak: result.report.days.too_weak, idle: result.report.days.idle },
+  })
+
+  claim every account in result.accounts { account.paid == 0 }
 
   spec opening = home
   home.unpaid_bills += week.bill
@@ -86,6 +100,11 @@ pub fn Turn.new(take home: Household, week: Week) -> Turn {
 // Grain
 
 pub fn Turn.age_store(edit self) {
+  spec exact = (old @home.store).exact_spoilage(old @week.season.store_loss)
+
+  claim -whole < (@report.grain.lost - old @report.grain.lost) * whole - exact < whole
+  claim @home.store.seed == min(old @home.store.seed, @home.store.held())
+
   @report.grain.lost += @home.store.age(@week.season.store_loss)
 }
 
@@ -123,8 +142,14 @@ pub fn Turn.give_grain(edit self, wanted: Kg) -> Kg {
 
 // Rent counts as given, so it never takes the seed.
 pub fn Turn.pay_rent(edit self) {
+  spec spare = old (@home.store.held() - @home.store.seed)
+
+  claim @respects_choices(old self) and @regains_nothing(old self)
   claim if old @report.rent == RentBook {} {
-    @report.rent.charged == (@week.rent - @report.rent.handed_over) * @week.market.grain.buy
+    @report.rent.handed_over == min(@week.rent, spare)
+      and @report.grain.given == old @report.grain.given + @report.rent.handed_over
+      and @report.rent.charged == (@week.rent - @report.rent.handed_over) * @week.market.grain.buy
+      and (@report.rent.charged == 0 or @home.store.held() == @home.store.seed)
   }
 
   kg = @give_grain(@week.rent)
@@ -319,10 +344,13 @@ pub fn Turn.rank_food_fallbacks(edit self, ranking: [FoodFallback]) -> Count {
 // The end of the week
 
 pub fn Turn.close_accounts(edit self) {
+  spec dues = old all_dues(@opening.dues, @week.dues)
+
   claim @report.dues == @accounts.map(account => account.line())
   claim @report.dues.sum(line => line.paid) == @accounts.sum(account => account.paid)
-  claim are_carried_over(@home.dues, @accounts.map(account => account.due), @report.dues)
+  claim are_lines_of(@report.dues, dues) and are_carried_over(@home.dues, dues, @report.dues)
 
+  prove @accounts.map(account => account.due) == dues
   @report.dues = @accounts.map(account => account.line())
   @home.dues = carry_over(@accounts)
 }
@@ -347,11 +375,12 @@ pub fn Turn.grow(edit self) {
 
 // The terms that the claims use
 
-// Since `earlier`, the family has kept to what the player settled. It has sown nothing, changed no
-// ranking, and taken no seed but what's reported as eaten.
+// Since `earlier`, the family has kept to what the player settled. It has sown nothing, freed no
+// day from its job, changed no ranking, and taken no seed but what's reported as eaten.
 pub spec fn Turn.respects_choices(self, earlier: Turn) -> Bool {
   @keeps_seed(earlier)
     and @sows_nothing(earlier)
+    and @report.days.idle <= earlier.report.days.idle
     and @home.store.seed + @report.seed_eaten == earlier.home.store.seed + earlier.report.seed_eaten
     and @home.food_fallbacks == earlier.home.food_fallbacks
     and @home.bill_fallbacks == earlier.home.bill_fallbacks
