@@ -4,6 +4,7 @@
 
 import ../farm/household { BillFallback, FoodFallback, Household }
 import ../farm/report { Report }
+import ../farm/turn { Turn }
 import ../farm/week { Week }
 
 pub spec data Means {
@@ -95,4 +96,17 @@ pub spec fn Means.are_within(self, earlier: Means) -> Bool {
     and @kin_grain <= earlier.kin_grain
     and @can_cut <= earlier.can_cut
     and @seed <= earlier.seed
+}
+
+// The same, for a week in progress
+
+pub spec fn means_of(turn: Turn) -> Means { means_left(turn.home, turn.report, turn.week) }
+
+// Until the dues are settled and free days weed, the books show only what the player chose of each.
+pub spec fn commitments_booked(turn: Turn) -> Commitments {
+  Commitments { weeding_days: turn.report.days.weeding, coins_for_dues: turn.report.cash.dues_paid }
+}
+
+pub spec fn could_raise(turn: Turn, fallback: BillFallback) -> Bool {
+  means_of(turn).after(commitments_booked(turn)).could_raise(fallback)
 }

@@ -1,8 +1,9 @@
-// The weeks that must never be refused. Only claims use these terms.
+// Which weeks can be played. Only claims use these terms.
 
 import ../farm/household { Household }
 import ../farm/week { Week }
 
+// A week is never refused for poverty, or for a choice that can't be carried out in full.
 pub spec fn is_playable(household: Household, week: Week) -> Bool {
   is_within_limits(household) and household.store.has_its_seed() and every choice in week.choices {
     if choice is :sow(field, _) | :weed(field, _) | :harvest(field, _) {

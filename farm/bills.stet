@@ -2,7 +2,9 @@
 
 import ../claims/deal_books { Deal, booked, forced, is_in_bill_steps, raises_money }
 import ../claims/due_books { are_paid_down_from, is_out_of_patience }
+import ../claims/fallbacks_left { could_raise }
 import ../claims/leftover_cash { is_leftover_from, is_only_leftover }
+import ../claims/turn_changes { keeps_meals, regains_nothing, respects_choices }
 import ./dues { owed_on, total_left }
 import ./household { BillFallback }
 import ./raising { raise_money }
@@ -16,8 +18,8 @@ pub data BillStep { fallback: BillFallback, raised: Money }
 pub data ForcedSale { grain: Kg = 0, goats: Count = 0 }
 
 pub fn settle_bills(edit turn: Turn) -> (List<BillStep>, ForcedSale) {
-  claim turn.respects_choices(old turn) and turn.home.fields == old turn.home.fields
-  claim turn.keeps_meals(old turn) and turn.regains_nothing(old turn)
+  claim respects_choices(turn, old turn) and turn.home.fields == old turn.home.fields
+  claim keeps_meals(turn, old turn) and regains_nothing(turn, old turn)
   claim every deal: Deal {
     booked(deal, turn.report) == booked(deal, old turn.report) + forced(deal, result.1)
       or is_in_bill_steps(deal, result.0)
@@ -31,7 +33,7 @@ pub fn settle_bills(edit turn: Turn) -> (List<BillStep>, ForcedSale) {
   claim is_only_leftover(turn.home.cash, result.0, result.1, turn.report, turn.week.market)
   claim if result.1 != ForcedSale {} {
     (old turn).accounts.any(account => account.left > 0 and is_out_of_patience(account.due))
-      and every fallback in turn.home.bill_fallbacks { not turn.could_raise(fallback) }
+      and every fallback in turn.home.bill_fallbacks { not could_raise(turn, fallback) }
   }
 
   demanded = as_target(owed_on(turn.accounts, :payable) + turn.home.unpaid_bills)
@@ -43,7 +45,7 @@ pub fn settle_bills(edit turn: Turn) -> (List<BillStep>, ForcedSale) {
     }
 
     invariant turn.home.cash >= demanded
-      or every tried in turn.home.bill_fallbacks[..rank] { not turn.could_raise(tried) }
+      or every tried in turn.home.bill_fallbacks[..rank] { not could_raise(turn, tried) }
 
     // Any cash beyond what's demanded is left over from the last step.
     invariant if steps.last() is some(step) {
@@ -78,7 +80,7 @@ fn force_sale(edit turn: Turn) -> ForcedSale {
 
   // **Forced sales.** The ranked fallbacks have covered the pressing dues, or else are exhausted.
   proved require turn.home.cash >= min(total_left(turn.accounts, :pressing), Int.max_value())
-    or every fallback in turn.home.bill_fallbacks { not turn.could_raise(fallback) }
+    or every fallback in turn.home.bill_fallbacks { not could_raise(turn, fallback) }
 
   // It takes the fewest kilograms that cover them, and goats only if all the spare grain doesn't.
   spec lacking = max(needed - old turn.home.cash, 0)
@@ -91,7 +93,7 @@ fn force_sale(edit turn: Turn) -> ForcedSale {
   claim is_only_leftover(turn.home.cash - needed, [], result, turn.report, turn.week.market)
   claim result.goats == 0 or turn.report.cash.goat_sales > 0
 
-  claim turn.respects_choices(old turn) and turn.regains_nothing(old turn)
+  claim respects_choices(turn, old turn) and regains_nothing(turn, old turn)
   claim every deal: Deal {
     booked(deal, turn.report) == booked(deal, old turn.report) + forced(deal, result)
   }
@@ -107,8 +109,8 @@ fn as_target(sum: i128) -> Money { Int(min(sum, Int.max_value())) }
 
 // Raises what cash lacks of `needed`, and returns how much was given up for it.
 fn top_up(edit turn: Turn, source: BillFallback, needed: Money) -> Count {
-  claim turn.respects_choices(old turn) and turn.regains_nothing(old turn)
-  claim turn.accounts == old turn.accounts and turn.keeps_meals(old turn)
+  claim respects_choices(turn, old turn) and regains_nothing(turn, old turn)
+  claim turn.accounts == old turn.accounts and keeps_meals(turn, old turn)
   claim turn.report.days.weeding == old turn.report.days.weeding
   claim every deal: Deal {
     booked(deal, turn.report)
@@ -121,7 +123,7 @@ fn top_up(edit turn: Turn, source: BillFallback, needed: Money) -> Count {
     turn.home.cash > old turn.home.cash
   }
 
-  claim turn.home.cash >= needed or not turn.could_raise(source)
+  claim turn.home.cash >= needed or not could_raise(turn, source)
   claim result == 0
     or (old turn.home.cash < needed
       and is_leftover_from(

@@ -7,6 +7,7 @@ import ../claims/choices_made {
 import ../claims/deal_books { Deal, booked, chosen, is_made_by }
 import ../claims/due_books { are_paid_down_from, can_wait }
 import ../claims/field_books { sown_in }
+import ../claims/turn_changes { keeps_seed }
 import ./turn { Turn }
 import ./units { Count }
 import ./week { Choice }
@@ -15,7 +16,7 @@ import ./week { Choice }
 pub fn carry_out_choices(edit turn: Turn) -> List<Count> {
   claim result.size == turn.week.choices.size
   claim every at, choice in turn.week.choices { result[at] <= amount_asked(choice) }
-  claim turn.week.choices.any(choice => choice is :reserve_seed(_)) or turn.keeps_seed(old turn)
+  claim turn.week.choices.any(choice => choice is :reserve_seed(_)) or keeps_seed(turn, old turn)
   claim turn.home.fields.size == old turn.home.fields.size
   claim every at, field in turn.home.fields {
     field.sown() == (old turn).home.fields[at].sown() + sown_in(at, turn.week.choices, result)
@@ -59,7 +60,7 @@ pub fn carry_out_choices(edit turn: Turn) -> List<Count> {
 
 fn carry_out(edit turn: Turn, choice: Choice) -> Count {
   claim result <= amount_asked(choice)
-  claim choice is :reserve_seed(_) or turn.keeps_seed(old turn)
+  claim choice is :reserve_seed(_) or keeps_seed(turn, old turn)
   claim turn.home.fields.size == old turn.home.fields.size
   claim every at, field in turn.home.fields {
     sown = if choice is :sow(index, _) and index == at { result } else { 0 }

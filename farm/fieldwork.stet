@@ -2,10 +2,11 @@
 
 import ../claims/deal_books { has_no_deals_since }
 import ../claims/field_books { all_reaped, ripe_in }
+import ../claims/turn_changes { keeps_meals, regains_nothing, respects_choices }
 import ./turn { Turn }
 
 pub fn harvest_fields(edit turn: Turn) {
-  claim turn.respects_choices(old turn) and has_no_deals_since(old turn.report, turn.report)
+  claim respects_choices(turn, old turn) and has_no_deals_since(old turn.report, turn.report)
   claim turn.report.days.idle == 0 or turn.home.fields.all(field => field.ripe() == 0)
   claim if turn.report.days.idle > 0 and turn.report.crop_losses.is_empty() {
     turn.report.grain.harvested == ripe_in(turn.opening.fields)
@@ -23,9 +24,9 @@ pub fn harvest_fields(edit turn: Turn) {
 }
 
 pub fn weed_fields(edit turn: Turn) {
-  claim turn.respects_choices(old turn)
-    and turn.keeps_meals(old turn)
-    and turn.regains_nothing(old turn)
+  claim respects_choices(turn, old turn)
+    and keeps_meals(turn, old turn)
+    and regains_nothing(turn, old turn)
   claim has_no_deals_since(old turn.report, turn.report)
   claim turn.report.days.idle == 0 or turn.home.fields.all(field => field.weeds() == 0)
   claim every at, field in turn.home.fields { field.ripe() == (old turn).home.fields[at].ripe() }

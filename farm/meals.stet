@@ -1,9 +1,11 @@
 // Feeds the family, from its spare grain and then by its fallbacks.
 
 import ../claims/deal_books { Deal, booked, finds_food, is_in_food_steps }
+import ../claims/fallbacks_left { commitments_booked, means_of }
 import ../claims/meal_books {
   bought_in, buys_a_kg, has_come_up, is_moved_only_by, meal_money, raised,
 }
+import ../claims/turn_changes { regains_nothing, respects_choices }
 import ./household { BillFallback, FoodFallback }
 import ./raising { raise_money }
 import ./turn { Turn }
@@ -58,17 +60,17 @@ spec fn Savings.are_left_after(self, mealtime: Turn, count: Int) -> Bool {
 }
 
 pub fn feed(edit turn: Turn) -> List<FoodStep> {
-  spec commitments = (old turn).commitments()
+  spec commitments = commitments_booked(old turn)
   spec ranking = old turn.home.food_fallbacks
 
   proved require turn.report.seed_eaten == 0 and turn.report.cash.bills_paid == 0
-  claim turn.respects_choices(old turn) and turn.home.fields == old turn.home.fields
+  claim respects_choices(turn, old turn) and turn.home.fields == old turn.home.fields
   claim turn.has_reported_meals()
   claim turn.report.grain.eaten < turn.week.family.food or turn.home.weakness == 0
   claim turn.report.seed_eaten == 0
-    or turn.means().after(commitments).are_down_to_seed(ranking, turn.week)
+    or means_of(turn).after(commitments).are_down_to_seed(ranking, turn.week)
   claim turn.report.hunger.unmet == 0
-    or turn.means().after(commitments).are_gone(ranking, ranking.size, turn.week)
+    or means_of(turn).after(commitments).are_gone(ranking, ranking.size, turn.week)
   claim every deal: Deal {
     booked(deal, turn.report) == booked(deal, old turn.report) or is_in_food_steps(deal, result)
   }
@@ -105,10 +107,10 @@ pub fn feed(edit turn: Turn) -> List<FoodStep> {
 
   var savings = Savings.at_mealtime(turn), steps = List<FoodStep>()
   for rank, fallback in copy turn.home.food_fallbacks {
-    invariant turn.respects_choices(old turn)
+    invariant respects_choices(turn, old turn)
     invariant not turn.is_short() or turn.has_tried(rank)
     invariant turn.report.seed_eaten == 0
-      or turn.means().after(commitments).are_down_to_seed(ranking, turn.week)
+      or means_of(turn).after(commitments).are_down_to_seed(ranking, turn.week)
     invariant every deal: Deal {
       booked(deal, turn.report) == booked(deal, old turn.report) or is_in_food_steps(deal, steps)
     }
@@ -159,8 +161,8 @@ fn fall_back(edit turn: Turn, fallback: FoodFallback, savings: Money) {
   proved require fallback is not :eat_seed
     or (turn.home.food_fallbacks.find(:eat_seed) is some(rank) and turn.has_tried(rank))
   proved require turn.has_tried(0) and savings <= turn.home.cash
-  claim turn.respects_choices(old turn)
-  claim turn.has_tried(0) and turn.regains_nothing(old turn)
+  claim respects_choices(turn, old turn)
+  claim turn.has_tried(0) and regains_nothing(turn, old turn)
   claim fallback is :eat_seed or turn.report.seed_eaten == old turn.report.seed_eaten
   claim turn.shortfall() <= old turn.shortfall()
   claim every deal: Deal {

@@ -1,6 +1,7 @@
 // Raises money by one fallback, whether it's for meals or for bills.
 
 import ../claims/deal_books { Deal, booked, raises_money }
+import ../claims/turn_changes { regains_nothing, respects_choices }
 import ./household { BillFallback }
 import ./turn { Turn }
 import ./units { Count, Money }
@@ -8,7 +9,7 @@ import ./units { Count, Money }
 // Gives up the fewest kilograms, days or goats that raise `target`, or else all that it can.
 // Returns how many that was, or for a loan, the coins.
 pub fn raise_money(edit turn: Turn, source: BillFallback, target: Money) -> Count {
-  claim turn.respects_choices(old turn) and turn.regains_nothing(old turn)
+  claim respects_choices(turn, old turn) and regains_nothing(turn, old turn)
   claim every deal: Deal {
     booked(deal, turn.report) == booked(deal, old turn.report)
       or (raises_money(deal, source) and turn.home.cash > old turn.home.cash)

@@ -5,8 +5,10 @@ import ../claims/deal_books { has_no_deals_since }
 import ../claims/due_books {
   all_dues, are_accounts_of, are_carried_over, are_lines_of, are_paid_down_from,
 }
-import ../claims/fallbacks_left { Commitments, Means, means_left }
 import ../claims/field_books { book_since, fields_balance, is_worked_from, one_book_changes }
+import ../claims/turn_changes {
+  books_its_weeding, keeps_meals, keeps_seed, regains_nothing, respects_choices, sows_nothing,
+}
 import ./dues { Account, Group, Label, carry_over, open_accounts, pay_toward, put_off }
 import ./household { BillFallback, FoodFallback, Household }
 import ./report { DayBook, RentBook, Report }
@@ -44,7 +46,7 @@ pub type Turn {
     == @week.family.workdays * @opening.weakness + @opening.part_day_lost
   // **Seed.**
   claim @home.store.has_its_seed()
-  claim every pub method except [age_store, reserve_seed] { @keeps_seed(old self) }
+  claim every pub method except [age_store, reserve_seed] { keeps_seed(self, old self) }
   claim every pub method except [eat_seed] { @report.seed_eaten == old @report.seed_eaten }
   // **Rankings.**
   claim every pub method except [rank_food_fallbacks] {
@@ -57,10 +59,7 @@ pub type Turn {
   claim @report.days.total() == @week.family.workdays
   claim @report.cash.wages == @report.days.wages * @week.market.daily_wage
   claim every pub method { @report.days.idle <= old @report.days.idle }
-  // Weeds are cleared only by days that are booked as weeding, one for one.
-  claim every pub method except [grow] {
-    @weeds() + @report.days.weeding == old (@weeds() + @report.days.weeding)
-  }
+  claim every pub method except [grow] { books_its_weeding(self, old self) }
   // **Dues.**
   claim are_accounts_of(@accounts, all_dues(@opening.dues, @week.dues))
   claim @accounts.sum(account => account.paid) == @report.cash.dues_paid
@@ -68,12 +67,14 @@ pub type Turn {
   // **Fields.** Until the crops grow, they change only by the work that's in the books.
   claim if @report.crop_losses.is_empty() { fields_balance(@opening.fields, @home.fields, @report) }
   claim every pub method except [grow] { @report.crop_losses == old @report.crop_losses }
-  claim every pub method except [sow, grow] { @sows_nothing(old self) }
+  claim every pub method except [sow, grow] { sows_nothing(self, old self) }
   claim every pub method except [sow, weed, harvest, grow] { @home.fields == old @home.fields }
 
 // Opens the week's books. Its bill and dues arrive, and last week's hunger takes its workdays.
 pub fn Turn.new(take home: Household, week: Week) -> Turn {
   proved require home.store.has_its_seed()
+
+  // These say all that the proof of a week needs, so that it doesn't search the body.
   claim identical(result.opening, old home) and identical(result.week, week)
   claim identical(result.home, Household {
     ..old home,
@@ -144,7 +145,7 @@ pub fn Turn.give_grain(edit self, wanted: Kg) -> Kg {
 pub fn Turn.pay_rent(edit self) {
   spec spare = old (@home.store.held() - @home.store.seed)
 
-  claim @respects_choices(old self) and @regains_nothing(old self)
+  claim respects_choices(self, old self) and regains_nothing(self, old self)
   claim if old @report.rent == RentBook {} {
     @report.rent.handed_over == min(@week.rent, spare)
       and @report.grain.given == old @report.grain.given + @report.rent.handed_over
@@ -300,6 +301,10 @@ pub fn Turn.rank_bill_fallbacks(edit self, ranking: [BillFallback]) -> Count {
 // The part of this week's meals that's still to be found.
 pub fn Turn.shortfall(self) -> Kg { @week.family.food - @report.grain.eaten - @report.hunger.cut }
 
+pub spec fn Turn.is_short(self) -> Bool {
+  @report.grain.eaten + @report.hunger.cut < @week.family.food
+}
+
 pub fn Turn.eat_spare_grain(edit self) {
   @report.grain.eaten += @home.store.take_spare(@shortfall())
 }
@@ -312,93 +317,6 @@ pub fn Turn.eat_kin_grain(edit self) {
 
 pub fn Turn.eat_less(edit self) {
   @report.hunger.cut += min(@shortfall(), @week.family.can_cut - @report.hunger.cut)
-}
-
-pub fn Turn.eat_seed(edit self) {
-  // **Seed.** It has to be ranked, and all that's ranked ahead of it has to be exhausted.
-  proved require @home.food_fallbacks.find(:eat_seed) is some(rank) and @has_tried(rank)
-
-  // What's reported as eaten seed went into the week's meals.
-  claim @report.seed_eaten - old @report.seed_eaten == @report.grain.eaten - old @report.grain.eaten
-
-  kg = @home.store.take_seed(@shortfall())
-  @report.grain.eaten += kg
-  @report.seed_eaten += kg
-}
-
-pub fn Turn.record_hunger(edit self) {
-  // **Hunger.**
-  proved require not @is_short() or @has_tried(@home.food_fallbacks.size)
-
-  family = @week.family
-  missed = family.food - @report.grain.eaten
-  @home.weakness = if missed == 0 { 0 } else { family.hunger_toll * missed / family.food }
-  @report.hunger.unmet = @shortfall()
-}
-
-pub fn Turn.rank_food_fallbacks(edit self, ranking: [FoodFallback]) -> Count {
-  @home.food_fallbacks = ranking
-  ranking.size
-}
-
-// The end of the week
-
-pub fn Turn.close_accounts(edit self) {
-  spec dues = old all_dues(@opening.dues, @week.dues)
-
-  claim @report.dues == @accounts.map(account => account.line())
-  claim @report.dues.sum(line => line.paid) == @accounts.sum(account => account.paid)
-  claim are_lines_of(@report.dues, dues) and are_carried_over(@home.dues, dues, @report.dues)
-
-  prove @accounts.map(account => account.due) == dues
-  @report.dues = @accounts.map(account => account.line())
-  @home.dues = carry_over(@accounts)
-}
-
-pub fn Turn.grow(edit self) {
-  claim @regains_nothing(old self) and @keeps_meals(old self)
-  claim has_no_deals_since(old @report, @report)
-  claim @home.fields.size == old @home.fields.size
-  claim if (old @report.crop_losses).is_empty() {
-    @report.crop_losses.size == @home.fields.size and every at, field in @home.fields {
-      field.has_grown_from((old @home.fields)[at], @report.crop_losses[at])
-        and @report.crop_losses[at].matches_weather(field, @week.season)
-    }
-  }
-
-  for edit field in @home.fields { @report.crop_losses.push(field.grow(@week.season)) }
-
-  (born, died) = @home.herd.graze(@week.season.grazing)
-  @report.goats.born += born
-  @report.goats.died += died
-}
-
-// The terms that the claims use
-
-// Since `earlier`, the family has kept to what the player settled. It has sown nothing, freed no
-// day from its job, changed no ranking, and taken no seed but what's reported as eaten.
-pub spec fn Turn.respects_choices(self, earlier: Turn) -> Bool {
-  @keeps_seed(earlier)
-    and @sows_nothing(earlier)
-    and @report.days.idle <= earlier.report.days.idle
-    and @home.store.seed + @report.seed_eaten == earlier.home.store.seed + earlier.report.seed_eaten
-    and @home.food_fallbacks == earlier.home.food_fallbacks
-    and @home.bill_fallbacks == earlier.home.bill_fallbacks
-}
-
-// Since `earlier`, seed has left the reserve only to be sown, or to be eaten and reported.
-pub spec fn Turn.keeps_seed(self, earlier: Turn) -> Bool {
-  @seed_accounted_for() >= earlier.seed_accounted_for()
-    and @report.grain.lost == earlier.report.grain.lost
-}
-
-pub spec fn Turn.seed_accounted_for(self) -> Int {
-  @home.store.seed + @report.grain.sown + @report.seed_eaten
-}
-
-pub spec fn Turn.sows_nothing(self, earlier: Turn) -> Bool {
-  @home.fields.size == earlier.home.fields.size
-    and every at, field in @home.fields { field.sown() == earlier.home.fields[at].sown() }
 }
 
 // There's none of the fallback left, or it can't buy another kilogram. This doesn't count money
@@ -424,34 +342,65 @@ pub spec fn Turn.has_tried(self, count: Int) -> Bool {
     and every rank, fallback in @home.food_fallbacks { rank >= count or @has_exhausted(fallback) }
 }
 
-pub spec fn Turn.means(self) -> Means { means_left(@home, @report, @week) }
+pub fn Turn.eat_seed(edit self) {
+  // **Seed.** It has to be ranked, and all that's ranked ahead of it has to be exhausted.
+  proved require @home.food_fallbacks.find(:eat_seed) is some(rank) and @has_tried(rank)
 
-// Until the dues are settled and free days weed, the books show only what the player chose of each.
-pub spec fn Turn.commitments(self) -> Commitments {
-  Commitments { weeding_days: @report.days.weeding, coins_for_dues: @report.cash.dues_paid }
+  // What's reported as eaten seed went into the week's meals.
+  claim @report.seed_eaten - old @report.seed_eaten == @report.grain.eaten - old @report.grain.eaten
+
+  kg = @home.store.take_seed(@shortfall())
+  @report.grain.eaten += kg
+  @report.seed_eaten += kg
 }
 
-pub spec fn Turn.could_raise(self, fallback: BillFallback) -> Bool {
-  @means().after(@commitments()).could_raise(fallback)
-}
+pub fn Turn.record_hunger(edit self) {
+  // **Hunger.**
+  proved require not @is_short() or @has_tried(@home.food_fallbacks.size)
 
-pub spec fn Turn.regains_nothing(self, earlier: Turn) -> Bool {
-  @means().are_within(earlier.means())
-}
-
-pub spec fn Turn.is_short(self) -> Bool {
-  @report.grain.eaten + @report.hunger.cut < @week.family.food
+  family = @week.family
+  missed = family.food - @report.grain.eaten
+  @home.weakness = if missed == 0 { 0 } else { family.hunger_toll * missed / family.food }
+  @report.hunger.unmet = @shortfall()
 }
 
 pub spec fn Turn.has_reported_meals(self) -> Bool {
   @report.grain.eaten + @report.hunger.cut + @report.hunger.unmet == @week.family.food
 }
 
-pub spec fn Turn.keeps_meals(self, earlier: Turn) -> Bool {
-  @report.grain.eaten == earlier.report.grain.eaten
-    and @report.hunger == earlier.report.hunger
-    and @report.seed_eaten == earlier.report.seed_eaten
-    and @home.weakness == earlier.home.weakness
+pub fn Turn.rank_food_fallbacks(edit self, ranking: [FoodFallback]) -> Count {
+  @home.food_fallbacks = ranking
+  ranking.size
 }
 
-spec fn Turn.weeds(self) -> Int { @home.fields.sum(field => field.weeds()) }
+// The end of the week
+
+pub fn Turn.close_accounts(edit self) {
+  spec dues = old all_dues(@opening.dues, @week.dues)
+
+  claim @report.dues == @accounts.map(account => account.line())
+  claim @report.dues.sum(line => line.paid) == @accounts.sum(account => account.paid)
+  claim are_lines_of(@report.dues, dues) and are_carried_over(@home.dues, dues, @report.dues)
+
+  prove @accounts.map(account => account.due) == dues
+  @report.dues = @accounts.map(account => account.line())
+  @home.dues = carry_over(@accounts)
+}
+
+pub fn Turn.grow(edit self) {
+  claim regains_nothing(self, old self) and keeps_meals(self, old self)
+  claim has_no_deals_since(old @report, @report)
+  claim @home.fields.size == old @home.fields.size
+  claim if (old @report.crop_losses).is_empty() {
+    @report.crop_losses.size == @home.fields.size and every at, field in @home.fields {
+      field.has_grown_from((old @home.fields)[at], @report.crop_losses[at])
+        and @report.crop_losses[at].matches_weather(field, @week.season)
+    }
+  }
+
+  for edit field in @home.fields { @report.crop_losses.push(field.grow(@week.season)) }
+
+  (born, died) = @home.herd.graze(@week.season.grazing)
+  @report.goats.born += born
+  @report.goats.died += died
+}
