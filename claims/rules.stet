@@ -104,8 +104,9 @@ pub spec fn goats_balance(start: Household, week: Week, outcome: Outcome) -> Boo
 pub spec fn seed_is_kept(start: Household, week: Week, outcome: Outcome) -> Bool {
   report = outcome.report
   sound_seed = min(start.store.seed, start.store.held() - report.grain.lost)
-  outcome.household.store.seed + report.seed_eaten
-    == seed_reserved(sound_seed, week.choices, outcome.done)
+  outcome.household.store.has_its_seed()
+    and outcome.household.store.seed + report.seed_eaten
+      == seed_reserved(sound_seed, week.choices, outcome.done)
 }
 
 // Turn.record_hunger says when a meal may be unmet.

@@ -382,6 +382,7 @@ pub fn Turn.close_accounts(edit self) {
   claim @report.dues.sum(line => line.paid) == @accounts.sum(account => account.paid)
   claim are_lines_of(@report.dues, dues) and are_carried_over(@home.dues, dues, @report.dues)
 
+  // `carry_over` speaks of the accounts' dues, and the claim of the week's.
   prove @accounts.map(account => account.due) == dues
   @report.dues = @accounts.map(account => account.line())
   @home.dues = carry_over(@accounts)
