@@ -2,7 +2,12 @@
 
 use stet_harvest::*;
 
-/// The week in which the school fees fall due.
+/// Has `cargo test` run README.md's example.
+#[cfg(doctest)]
+#[doc = include_str!("../../../README.md")]
+struct Readme;
+
+/// The week of the school fees' deadline.
 pub const FEES_WEEK: usize = 1;
 /// The weeks that the school waits for its money, before it forces a sale.
 pub const SCHOOL_PATIENCE: usize = 24;
