@@ -6,7 +6,7 @@ None.
 ## Rules that must always hold
 1. **Grain.** Every kilogram of grain is stored, eaten, sown, sold, given or lost. In a field, it stands, is harvested, or is reported as lost.
 2. **Workdays.** A workday spent earning wages cannot also weed a field, or do any other job. Sowing and harvesting take the days that their kilograms need.
-3. **Seed.** Reserved seed is eaten only after every fallback that the player ranked ahead of it is exhausted, which includes any money that this week's choices raised in the same way. It's never sold or given away, even as rent. A new reserve or a new ranking applies at once.
+3. **Seed.** Reserved seed is eaten only after every fallback that the player ranked ahead of it is exhausted. A fallback isn't exhausted while money that this week's choices raised in the same way is in hand at mealtime, and could buy a kilogram. Seed is never sold or given away, even as rent. A new reserve or a new ranking applies at once.
 4. **Hunger.** No meal is unmet while there's spare grain, or a ranked fallback that isn't exhausted in that sense.
 5. **Savings.** Until `SpendCash` comes up, meals take no more cash than was raised this week, by choice or by fallback, in the ways that have come up so far.
 6. **Weakness.** Over a whole game, the workdays lost to weakness are never more than the weeks' shares add up to, and fall short of that by less than one day. None is lost after a week of full meals.

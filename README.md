@@ -170,11 +170,11 @@ These rules hold for every call of `advance` that returns.
 
 **The player stays in charge.** No choice is carried further than the player asked, and work on a field goes to the one that's named. A choice of which nothing was done changes nothing, unless it sets an empty reserve or ranking. The player's latest rankings are the ones that count below, and are kept for the next week. Every sale, purchase, gift, paid day, loan and repayment in the books was chosen, or is reported as a forced sale or as rent, unless there's a step for a fallback that makes that kind of deal. Grain is traded at the week's prices. The family gets no more grain, goats, paid work or credit than the week offers, and cuts no more meals than it's willing to.
 
-**Seed and hunger come last.** Seed is eaten only if `EatSeed` is ranked, the spare grain is gone, and each fallback ahead of it is exhausted. Each kilogram of the meals is reported as eaten, cut or unmet, and none is unmet until the spare grain is gone and every ranked fallback is exhausted. Both rules count this week's wages, goat sales and loans that are still in hand at mealtime, as part of their fallbacks. The family also ends such a week with no spare grain, and with those fallbacks still exhausted. There, days or cash that went to weeding, bills or dues count as unused unless the player chose that, and only the cash that the week began with is counted.
+**Seed is eaten, and meals go unmet, only in their turn.** Seed is eaten only if `EatSeed` is ranked, the spare grain is gone, and each fallback ahead of it is exhausted. Each kilogram of the meals is reported as eaten, cut or unmet, and none is unmet until the spare grain is gone and every ranked fallback is exhausted. Both rules count this week's wages, goat sales and loans that are still in hand at mealtime, as part of their fallbacks. The family also ends such a week with no spare grain, and with those fallbacks still exhausted. There, days or cash that went to weeding, bills or dues count as unused unless the player chose that, and only the cash that the week began with is counted.
 
 **Seed and savings are kept.** Seed that isn't eaten leaves the reserve only by being sown, by spoiling when there's no other grain, or by the player's setting a new reserve. A new reserve applies at once, and is what the player asked for, or the whole store if that's less. Until `SpendCash` comes up, meals cost no more than the week raised in the ways that have come up so far. The food steps account for all the grain that the fallbacks bought.
 
-**Weakness costs what it should.** The share of a week's days that the household's `weakness` gives is all lost or carried over. So over any run of weeks, the days lost are never more than the shares add up to, with any part that was carried in, and fall short of that by less than one day. None is lost after a week of full meals.
+**No part of a lost day is dropped.** The share of a week's days that the household's `weakness` gives is all lost or carried over. So over any run of weeks, the days lost are never more than the shares add up to, with any part that was carried in, and fall short of that by less than one day. None is lost after a week of full meals.
 
 **Rent is taken once, and after the meals.** Each kilogram is either handed over or charged for at the week's buying price, and never both. Grain is handed over only by a family that ate in full, with no seed eaten and no food step. A family that's charged ends the week with no spare grain, and has sold none but what the player chose to.
 
@@ -182,7 +182,7 @@ These rules hold for every call of `advance` that returns.
 
 It's only partly proved that no money is *raised* for a due that can wait. A family that raised money after its meals ends with less cash than the last kilogram, workday or borrowed coin brought. But if it sold goats last, the limit is what the goats brought, however many were sold.
 
-**A poor family is never refused.** If its numbers are in range, `advance` fails only for a field that doesn't exist, more seed than the store holds, or a household that's over the limits above.
+**A week is refused for only three reasons.** If its numbers are in range, `advance` fails only for a field that doesn't exist, more seed than the store holds, or a household that's over the limits above.
 
 ## What's checked on every call
 
